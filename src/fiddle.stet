@@ -1,0 +1,47 @@
+// The crew hauling the bow across the string, one tick at a time.
+import ./bow { Bow, bow_length }
+import ./crew { Crew }
+import ./order { Call }
+import ./tone { Speed, Tone, tone_of }
+
+// What happened in one tick.
+pub data Sample {
+  tone: Tone = :silent,
+  // Where the bow was afterward.
+  position: Int = 0,
+  // The crew pulled for more bow than there was.
+  is_short: Bool = false,
+  // How many villagers fell over.
+  falls: Size = 0,
+}
+
+pub type Fiddle { pub readonly crew: Crew, pub readonly bow: Bow }
+
+pub fn Fiddle.new() -> Fiddle { Fiddle { crew: Crew.new(), bow: Bow.new() } }
+
+pub fn Fiddle.call(edit self, call: Call) {
+  claim @bow == old @bow
+
+  @crew.call(call)
+}
+
+pub fn Fiddle.step(edit self) -> Sample {
+  claim result.position == @bow.position and 0 <= result.position <= bow_length
+
+  // The tone comes from how far the bow really went, and from the weight that's really on it.
+  claim result.tone == tone_of((@bow.position - old @bow.position).abs(), @crew.pressure())
+  claim if @bow.position == old @bow.position { result.tone is :silent }
+
+  // The bow runs short only at an end, and otherwise keeps up with the crew.
+  claim if result.is_short { @bow.position == 0 or @bow.position == bow_length }
+  claim if not result.is_short { @bow.position == old @bow.position + @crew.pull() }
+
+  falls = @crew.step()
+  pull = @crew.pull()
+  travel = @bow.haul(pull)
+  is_short = travel != pull
+  if is_short { @crew.halt() }
+
+  speed: Speed = travel.abs()
+  Sample { tone: tone_of(speed, @crew.pressure()), position: @bow.position, is_short, falls }
+}
