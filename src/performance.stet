@@ -1,0 +1,100 @@
+// One playing of a tune: what the fiddle did at each tick, and the grade of each note so far.
+import ./fiddle { Fiddle, Sample }
+import ./note { Grade, Note, Verdict, judge }
+import ./order { Call, ticks_per_second }
+
+// Notes in the order that they're played, with none overlapping.
+pub type Melody = List<Note>
+  where not it.is_empty() and every i in 0..it.size {
+    every j in 0..i { it[j].end <= it[i].start }
+  }
+
+// A call, and the number of ticks that have been played when it's made.
+pub data Cue { tick: Size, call: Call }
+
+// The last grade stays on the screen for this long.
+const closing_ticks = ticks_per_second
+
+pub type Performance {
+  pub readonly notes: Melody,
+  pub readonly fiddle: Fiddle,
+  pub readonly samples: List<Sample> = [],
+  // One for each of the first few notes.
+  pub readonly verdicts: List<Verdict> = [],
+}
+  // A note has a verdict exactly when it has ended.
+  claim @verdicts.size <= @notes.size
+  claim every i in 0..@notes.size { (i < @verdicts.size) == (@notes[i].end <= @samples.size) }
+
+  // A verdict says that the bow ran short exactly when it did so during that note.
+  claim every i in 0..@verdicts.size {
+    (@verdicts[i].fault == :ran_short)
+      == any tick in @notes[i].start..@notes[i].end { @samples[tick].is_short }
+  }
+
+  // No verdict is ever changed or taken back, and nor is anything that was played.
+  claim every method {
+    @notes == old @notes
+      and @verdicts.size >= old @verdicts.size
+      and @verdicts[..old @verdicts.size] == old @verdicts
+      and @samples.size >= old @samples.size
+      and @samples[..old @samples.size] == old @samples
+  }
+
+pub fn Performance.new(take notes: Melody) -> Performance {
+  Performance { notes, fiddle: Fiddle.new() }
+}
+
+// The number of ticks that have been played.
+pub fn Performance.now(self) -> Size { @samples.size }
+
+pub fn Performance.duration(self) -> Int { @notes[@notes.size - 1].end + closing_ticks }
+
+pub fn Performance.is_over(self) -> Bool {
+  claim if result { @verdicts.size == @notes.size }
+
+  @now() >= @duration()
+}
+
+// The note that's sounding, or else the one that's coming.
+pub fn Performance.current_note(self) -> Note? { @notes.get(@verdicts.size) }
+
+pub fn Performance.call(edit self, call: Call) { @fiddle.call(call) }
+
+pub fn Performance.step(edit self) {
+  claim @samples.size == old @samples.size + 1
+  claim every i in old @verdicts.size..@verdicts.size {
+    @verdicts[i] == judge(@notes[i].dynamic, @samples[@notes[i].start..@notes[i].end])
+  }
+
+  ending = @current_note()
+  @samples.push(@fiddle.step())
+  if ending is some(last) and last.end == @samples.size {
+    @verdicts.push(judge(last.dynamic, @samples[last.start..last.end]))
+  }
+}
+
+// Makes the calls that the bowing has for this tick, and then plays the tick.
+pub fn Performance.follow(edit self, bowing: [Cue]) {
+  for cue in bowing {
+    if cue.tick == @now() { @call(cue.call) }
+  }
+
+  @step()
+}
+
+// The points so far, as a percentage of those for the whole tune.
+pub fn Performance.score(self) -> Int {
+  100 * @verdicts.sum(verdict => verdict.grade.points) / (Grade.sweet.points * @notes.size)
+}
+
+pub fn Performance.falls(self) -> Int { @samples.sum(sample => sample.falls) }
+
+// Plays a whole tune by a bowing.
+pub fn rehearse(notes: Melody, bowing: [Cue]) -> Performance {
+  claim result.notes == notes and result.verdicts.size == notes.size
+
+  var performance = Performance.new(notes)
+  while not performance.is_over() { performance.follow(bowing) }
+  performance
+}
