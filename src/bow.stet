@@ -2,7 +2,7 @@
 import ./order { Direction }
 
 // In millimeters.
-pub const bow_length = 24_000
+pub const bow_length = 30_000
 
 // `position` is how far the bow has been hauled to the right of its leftmost place.
 pub type Bow { pub readonly position: Int }
@@ -33,7 +33,7 @@ pub fn Bow.haul(edit self, distance: Int) -> Int {
 test "the bow stops at each end" {
   var bow = Bow.new()
   expect bow.haul(-1) == 0
-  expect bow.haul(23_900) == 23_900 and bow.hair_left(:right) == 100
+  expect bow.haul(29_900) == 29_900 and bow.hair_left(:right) == 100
   expect bow.haul(200) == 100 and bow.hair_left(:right) == 0
-  expect bow.haul(-30_000) == -24_000 and bow.position == 0
+  expect bow.haul(-40_000) == -30_000 and bow.position == 0
 }

@@ -12,19 +12,19 @@ test "the tone follows the crew, and not the call" {
   expect tones.has(:clean(:p)) and tones.has(:clean(:mp))
 }
 
-test "a loud note runs out of bow four times as soon as a soft one" {
+test "a loud note runs out of bow in 8 seconds, and a soft one in 30" {
   var soft = Fiddle.new(), loud = Fiddle.new()
-  soft_ticks = soft.play([:faster], 600).find_where(sample => sample.is_short) else panic("no end")
-  loud_ticks = loud.play([:faster, :faster, :faster, :faster, :press], 600)
+  soft_ticks = soft.play([:faster], 700).find_where(sample => sample.is_short) else panic("no end")
+  loud_ticks = loud.play([:faster, :faster, :faster, :faster, :press], 700)
       .find_where(sample => sample.is_short)
     else panic("no end")
-  expect soft_ticks / 20 == 24 and loud_ticks / 20 == 6
+  expect soft_ticks / 20 == 30 and loud_ticks / 20 == 8
 }
 
 test "at the end the bow is silent and short, until the crew turns around" {
   var fiddle = Fiddle.new()
-  stuck = fiddle.play([:faster, :faster, :faster], 300)[200..]
-  expect stuck.all(sample => sample == Sample { position: 24_000, is_short: true })
+  stuck = fiddle.play([:faster, :faster, :faster], 300)[220..]
+  expect stuck.all(sample => sample == Sample { position: 30_000, is_short: true })
 
   _ = fiddle.play([:slower, :slower], 20)
   back = fiddle.play([:reverse], 40)
@@ -47,7 +47,7 @@ test "no calls take the bow past an end, or get a sound from it at rest" (steps:
   var fiddle = Fiddle.new(), position = 0
   for (call, pause) in steps {
     for sample in fiddle.play([call], pause) {
-      expect 0 <= sample.position <= 24_000
+      expect 0 <= sample.position <= 30_000
       expect sample.position != position or sample.tone == :silent
       position = sample.position
     }

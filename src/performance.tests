@@ -1,17 +1,17 @@
 const sweet = Verdict { grade: :sweet, fault: none }
 
-// Playing to the end of these takes 36 m of hair at a jog, and just under 24 m at a walk.
+// Playing to the end of these takes 45 m of hair at a jog, and just under 30 m at a walk.
 const two_long_notes: Melody = [
-  Note { start: 20, end: 140, dynamic: :mf },
-  Note { start: 140, end: 240, dynamic: :mf },
+  Note { start: 20, end: 160, dynamic: :mf },
+  Note { start: 160, end: 300, dynamic: :mf },
 ]
 
 fn at_once(calls: [Call]) -> List<Cue> { calls.map(call => Cue { tick: 0, call }) }
 
 test "a light, fast bow runs short where a slow, pressed one lasts" {
   spendthrift = rehearse(two_long_notes, at_once([:faster, :faster, :faster]))
-  expect spendthrift.verdicts == [sweet, Verdict { grade: :lost, fault: :ran_short }]
-  expect spendthrift.score() == 50
+  expect spendthrift.verdicts == [sweet, Verdict { grade: :rough, fault: :ran_short }]
+  expect spendthrift.score() == 66
 
   thrifty = rehearse(two_long_notes, at_once([:faster, :faster, :press]))
   expect thrifty.verdicts == [sweet, sweet] and thrifty.score() == 100
@@ -23,9 +23,9 @@ test "running short between notes isn't held against either" {
     Note { start: 300, end: 340, dynamic: :p },
   ]
   turn = [
-    Cue { tick: 200, call: :slower },
-    Cue { tick: 205, call: :slower },
-    Cue { tick: 240, call: :reverse },
+    Cue { tick: 230, call: :slower },
+    Cue { tick: 235, call: :slower },
+    Cue { tick: 270, call: :reverse },
   ]
   played = rehearse(notes, at_once([:faster, :faster, :faster]) + turn)
   expect played.samples.any(sample => sample.is_short)
@@ -34,7 +34,7 @@ test "running short between notes isn't held against either" {
 
 test "a note is graded on its last tick" {
   var performance = Performance.new(two_long_notes)
-  for _ in 0..139 { performance.step() }
+  for _ in 0..159 { performance.step() }
   expect performance.verdicts.is_empty()
 
   performance.step()
