@@ -10,4 +10,4 @@
 3. Every tune that I'm given can be played: there's a bowing for it that this crew performs with every note sweet, no pileup and no running short.
 4. Each note is graded once, when it ends, and its grade never changes.
 5. If the bow ran short during a note, the review says so, and it never says so of another note.
-6. Nobody falls over unless I reverse, and a reversal from a settled stroll is always safe.
+6. Nobody falls over unless I reverse, and reversing is always safe once the whole crew is down to a stroll.

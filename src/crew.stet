@@ -13,12 +13,12 @@ const resting_weight = 2000
 const pressing_weight = 3000
 type Weight = Int where 0 <= it <= pressing_weight
 
-// Two people who stroll into each other stay on their feet, and one who strolls up to a heap can
-// step over it. Any faster, and they don't.
-const max_safe_closing_speed = 2 * speed_per_pace
-const max_safe_stepping_speed = speed_per_pace
+// A straggler who's only strolling can always step aside. A faster one trips over anyone who's
+// down, and runs into anyone whom they're closing on faster than two strollers would.
+const stroll = speed_per_pace
+const max_safe_closing_speed = 2 * stroll
 
-const max_lag = 10
+pub const max_lag = 10
 type Lag = Int where 0 <= it <= max_lag
 type FallTicks = Int where 0 <= it <= 100
 
@@ -92,6 +92,11 @@ pub fn Crew.step(edit self) -> Size {
 
 // Collisions are judged before anyone falls, so a pileup spreads along the line a villager a tick.
 fn Crew.pile_up(edit self) -> Size {
+  // Nobody falls unless someone is going the wrong way faster than a stroll.
+  claim if every villager in old @villagers { villager.velocity * @order.direction.sign >= -50 } {
+    result == 0 and @villagers == old @villagers
+  }
+
   standing = @villagers
   var fallen: Size = 0
   for place, kind in lineup {
@@ -110,8 +115,8 @@ fn Crew.pile_up(edit self) -> Size {
 // run into someone.
 fn collide(left: Villager, right: Villager, called: Direction) -> Bool {
   (straggler, neighbor) = if called is :left { (left, right) } else { (right, left) }
-  limit = if neighbor.is_down() { max_safe_stepping_speed } else { max_safe_closing_speed }
-  straggler.is_going_against(called) and left.velocity - right.velocity > limit
+  straggler.velocity * called.sign < -stroll
+    and (neighbor.is_down() or left.velocity - right.velocity > max_safe_closing_speed)
 }
 
 // The bow goes at the crew's average speed, so anyone who has fallen holds it back.

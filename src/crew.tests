@@ -63,8 +63,15 @@ test "the fallen hold the bow back, and then get up" {
   expect crew.pull() == -200 and crew.pressure() == 80
 }
 
-test "nobody falls unless a reversal is called" (steps: List<(Call, Lag)>) {
-  var crew = settled_at(0, each(Direction.all))
+test "after a reversal from a stroll, the crew can be hurried at once" {
+  var crew = settled_at(1, each(Direction.all))
+  for call in [Call.reverse, :faster, :faster, :faster] { crew.call(call) }
+  expect crew.wait(100) == 0
+}
+
+test "after a reversal from a stroll, only another can topple anyone" (steps: List<(Call, Lag)>) {
+  var crew = settled_at(each(0, 1), each(Direction.all))
+  crew.call(:reverse)
   for (call, pause) in steps {
     if call is not :reverse { crew.call(call) }
     expect crew.wait(pause) == 0
