@@ -1,6 +1,6 @@
 // The ways that a settled crew can hold a clean note, and what each costs in hair.
 import ./note { Note }
-import ./order { Call, Order, Pace, speed_per_pace }
+import ./order { Call, Order, Pace, speed_per_pace, ticks_per_second }
 import ./tone { Dynamic, Tone, max_pressure, resting_pressure, tone_of }
 
 // In the order that the levels bring them in.
@@ -29,6 +29,9 @@ pub fn Stroke.next_call(self, from: Order) -> Call? {
   if from.pace < @pace { return :faster }
   if from.pace > @pace { :slower } else { none }
 }
+
+// In millimeters.
+pub fn Stroke.hair_per_second(self) -> Int { @pace * speed_per_pace * ticks_per_second }
 
 // The millimeters of hair that a note takes, by each stroke that plays it, least first.
 pub fn hair_needed(wanted: Note) -> List<Int> {
