@@ -11,7 +11,7 @@ pub type Velocity = Int where -max_speed <= it <= max_speed
 // The grams that one villager puts on the string.
 const resting_weight = 2000
 const pressing_weight = 3000
-type Weight = Int where 0 <= it <= pressing_weight
+pub type Weight = Int where 0 <= it <= pressing_weight
 
 // A straggler who's only strolling can always step aside. A faster one trips over anyone who's
 // down, and runs into anyone whom they're closing on faster than two strollers would.
@@ -19,24 +19,24 @@ const stroll = speed_per_pace
 const max_safe_closing_speed = 2 * stroll
 
 pub const max_lag = 10
-type Lag = Int where 0 <= it <= max_lag
-type FallTicks = Int where 0 <= it <= 100
+pub type Lag = Int where 0 <= it <= max_lag
+pub type FallTicks = Int where 0 <= it <= 100
 
 // `lag` is the ticks that it takes to hear a call. `agility` and `lean_rate` are the most that
 // velocity and weight change in a tick.
-table Kind | letter: u8 | lag: Lag | agility: Int | lean_rate: Int | fall_ticks: FallTicks {
-  child    | 'c'        | 1        | 25           | 250            | 60
-  herder   | 'h'        | 3        | 20           | 200            | 70
-  baker    | 'b'        | 5        | 16           | 200            | 80
-  smith    | 's'        | 7        | 12           | 500            | 90
-  elder    | 'e'        | 10       | 14           | 125            | 100
+pub table Kind | letter: u8 | lag: Lag | agility: Int | lean_rate: Int | fall_ticks: FallTicks {
+  child        | 'c'        | 1        | 25           | 250            | 60
+  herder       | 'h'        | 3        | 20           | 200            | 70
+  baker        | 'b'        | 5        | 16           | 200            | 80
+  smith        | 's'        | 7        | 12           | 500            | 90
+  elder        | 'e'        | 10       | 14           | 125            | 100
 }
 
 // From left to right. It's the same in every tune, so that the player can learn the crew's ways,
 // and it's arranged so that a sudden reversal topples about as many people in either direction.
 const lineup_letters = "ccbhccchhebbesssessbehbhchhhsbbssbbbbech"
 
-const lineup: List<Kind> = lineup_letters.bytes.map(letter => {
+pub const lineup: List<Kind> = lineup_letters.bytes.map(letter => {
   Kind.all.first_where(kind => kind.letter == letter) else panic("no kind has that letter")
 })
 

@@ -21,6 +21,7 @@ pub type Performance {
   pub readonly samples: List<Sample> = [],
   // One for each of the first few notes.
   pub readonly verdicts: List<Verdict> = [],
+  pub readonly latest_cue: Cue? = none,
 }
   // A note has a verdict exactly when it has ended.
   claim @verdicts.size <= @notes.size
@@ -56,10 +57,15 @@ pub fn Performance.is_over(self) -> Bool {
   @now() >= @duration()
 }
 
+pub fn Performance.latest_sample(self) -> Sample { @samples.last() else Sample {} }
+
 // The note that's sounding, or else the one that's coming.
 pub fn Performance.current_note(self) -> Note? { @notes.get(@verdicts.size) }
 
-pub fn Performance.call(edit self, call: Call) { @fiddle.call(call) }
+pub fn Performance.call(edit self, call: Call) {
+  @fiddle.call(call)
+  @latest_cue = Cue { tick: @now(), call }
+}
 
 pub fn Performance.step(edit self) {
   claim @samples.size == old @samples.size + 1

@@ -1,0 +1,54 @@
+// The colors and the words that several screens share.
+import extra/tui { Color, Frame, Style }
+import ./tone { Dynamic, Tone }
+
+// Every screen is laid out for this size, and centered on a larger terminal.
+pub const screen_columns = 80
+pub const screen_rows = 24
+
+pub const plain = Style {}
+pub const faint = Style { dim: true }
+pub const strong = Style { bold: true }
+pub const alarm = Style { color: :red, bold: true }
+
+pub table dynamic_color(dynamic: Dynamic) -> Color {
+  :p  => :numbered(69)
+  :mp => :numbered(37)
+  :mf => :numbered(70)
+  :f  => :numbered(178)
+  :ff => :numbered(170)
+}
+
+pub fn tone_style(heard: Tone) -> Style {
+  match heard {
+    :silent => faint
+    :scrape => alarm
+    :whistle => plain
+    :clean(dynamic) => Style { color: dynamic_color(dynamic) }
+  }
+}
+
+pub fn tone_name(heard: Tone) -> Text {
+  match heard {
+    :silent => "silent"
+    :scrape => "scrape"
+    :whistle => "whistle"
+    :clean(dynamic) => dynamic.name
+  }
+}
+
+// Rounded to the nearest whole meter.
+pub fn meters(millimeters: Int) -> Int { (millimeters + 500) / 1000 }
+
+pub fn put_centered(edit frame: Frame, row: Int, text: Str, style: Style) {
+  frame.put((screen_columns - text.char_count()) / 2, row, text, style)
+}
+
+// Lists keys along the bottom row, each with what it does.
+pub fn put_keys(edit frame: Frame, keys: [(Str, Str)]) {
+  frame.put(1, screen_rows - 1, "", plain)
+  for (key, action) in keys {
+    frame.append(key, strong)
+    frame.append(" {action}  ", faint)
+  }
+}
