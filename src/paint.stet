@@ -1,5 +1,6 @@
 // The colors and the words that several screens share.
 import extra/tui { Color, Frame, Style }
+import ./order { ticks_per_second }
 import ./tone { Dynamic, Tone }
 
 // Every screen is laid out for this size, and centered on a larger terminal.
@@ -39,6 +40,12 @@ pub fn tone_name(heard: Tone) -> Text {
 
 // Rounded to the nearest whole meter.
 pub fn meters(millimeters: Int) -> Int { (millimeters + 500) / 1000 }
+
+// To a tenth of a second, rounded down.
+pub fn seconds(ticks: Int) -> Text {
+  tenths = ticks * 10 / ticks_per_second
+  "{tenths / 10}.{tenths % 10} s"
+}
 
 pub fn put_centered(edit frame: Frame, row: Int, text: Str, style: Style) {
   frame.put((screen_columns - text.char_count()) / 2, row, text, style)

@@ -12,16 +12,16 @@ const string_column = crew_size - 1
 
 const wood = Style { color: :numbered(130) }
 
-const fiddle_picture = [
-  "       o╥o       ",
-  "  ╭─────║─────╮  ",
-  "  ╰─╮ ∫ ║ ∫ ╭─╯  ",
-  "    │   ║   │    ",
-  " ╭──╯   ║   ╰──╮ ",
-  " │     ═╩═     │ ",
-  " │      █      │ ",
-  " ╰──────▀──────╯ ",
-]
+const fiddle_picture = """
+        o╥o
+   ╭─────║─────╮
+   ╰─╮ ∫ ║ ∫ ╭─╯
+     │   ║   │
+  ╭──╯   ║   ╰──╮
+  │     ═╩═     │
+  │      █      │
+  ╰──────▀──────╯
+  """
 
 // These count from the top of the picture.
 const stick_row = 3
@@ -41,7 +41,7 @@ pub table kind_color(kind: Kind) -> Color {
 }
 
 pub fn draw(edit frame: Frame, top: Int, shown: Performance) {
-  for row, line in fiddle_picture { frame.put(string_column - 8, top + row, line, wood) }
+  for row, line in fiddle_picture.lines() { frame.put(string_column - 7, top + row, line, wood) }
 
   left = (shown.fiddle.bow.position * string_column + bow_length / 2) / bow_length
   draw_bow(edit frame, left, top, shown.fiddle)

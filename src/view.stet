@@ -4,6 +4,7 @@ import extra/tui { Frame }
 import ./game { Game }
 import ./order { Direction, ticks_per_second }
 import ./paint { put_keys, screen_columns, screen_rows }
+import ./panel
 import ./scene
 
 const tick_time = 1s / ticks_per_second
@@ -38,6 +39,7 @@ fn steer(edit state: Game, wanted: Direction) {
 
 fn draw_play(edit frame: Frame, state: Game) {
   scene.draw(edit frame, 10, state.performance)
+  panel.draw(edit frame, 19, state.performance)
   put_keys(edit frame, [
     ("↑", "faster"),
     ("↓", "slower"),

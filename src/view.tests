@@ -69,3 +69,22 @@ test "a sudden reversal leaves a heap" {
   player.press("r", ticks: 30)
   expect player.screen().contains("Pileup! 21 down") and player.screen().count("@") == 21
 }
+
+test "the chart shows the order at once, and the gauges show what the bow really does" {
+  var player = Player.new()
+  player.press("ff ")
+  for text in ["[mf]", "tone silent", "30 m →"] { expect player.screen().contains(text) }
+
+  player.press("", ticks: 50)
+  for text in ["tone mf", "26 m →", "lasts 12.8 s"] { expect player.screen().contains(text) }
+}
+
+test "the tone gauge compares the tone with the note that's sounding" {
+  var player = Player.new()
+  first = player.state.tune.notes[0]
+  expect first.dynamic == :mp
+
+  (keys, remark) = each(("f", "p  too soft"), ("ff", "mp  just right"), ("fff", "mf  too loud"))
+  player.press(keys, ticks: first.start + 1)
+  expect player.screen().contains(remark)
+}
