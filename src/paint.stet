@@ -1,5 +1,6 @@
 // The colors and the words that several screens share.
 import extra/tui { Color, Frame, Style }
+import ./note { Grade }
 import ./order { ticks_per_second }
 import ./tone { Dynamic, Tone }
 
@@ -18,6 +19,13 @@ pub table dynamic_color(dynamic: Dynamic) -> Color {
   :mf => :numbered(70)
   :f  => :numbered(178)
   :ff => :numbered(170)
+}
+
+pub table grade_style(grade: Grade) -> Style {
+  :sweet => Style { color: :green, bold: true }
+  :fair  => plain
+  :rough => Style { color: :yellow }
+  :lost  => Style { color: :red }
 }
 
 pub fn tone_style(heard: Tone) -> Style {

@@ -2,8 +2,9 @@
 import extra/term_ui as ui
 import extra/tui { Frame }
 import ./game { Game }
+import ./lane
 import ./order { Direction, ticks_per_second }
-import ./paint { put_keys, screen_columns, screen_rows }
+import ./paint { faint, plain, put_keys, screen_columns, screen_rows, strong }
 import ./panel
 import ./scene
 
@@ -38,6 +39,8 @@ fn steer(edit state: Game, wanted: Direction) {
 }
 
 fn draw_play(edit frame: Frame, state: Game) {
+  draw_heading(edit frame, state)
+  lane.draw(edit frame, 1, state.performance)
   scene.draw(edit frame, 10, state.performance)
   panel.draw(edit frame, 19, state.performance)
   put_keys(edit frame, [
@@ -47,4 +50,13 @@ fn draw_play(edit frame: Frame, state: Game) {
     ("←→", "reverse"),
     ("q", "quit"),
   ])
+}
+
+fn draw_heading(edit frame: Frame, state: Game) {
+  frame.put(1, 0, state.tune.title, strong)
+  frame.append("  {state.tune.level.title}", faint)
+
+  played = state.performance
+  progress = "{played.verdicts.size} of {played.notes.size} notes  score {played.score()}"
+  frame.put(screen_columns - 1 - progress.size, 0, progress, plain)
 }

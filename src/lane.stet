@@ -1,0 +1,113 @@
+// The notes as they approach from the right, and the ribbon of tone that's drawn over them.
+import extra/tui { Frame, Style }
+import ./fiddle { Sample }
+import ./note { Note, Verdict }
+import ./paint { alarm, dynamic_color, faint, grade_style, meters, screen_columns, tone_style }
+import ./performance { Performance }
+import ./stroke { hair_needed }
+import ./tone { Dynamic }
+
+const ticks_per_column = 5
+
+// The present moment is at the left edge of this column.
+const now_column = 20
+
+// There's a row of labels above these.
+const band_rows = 7
+
+// A band is measured in half rows. The lowest pitch leaves room below it for the thickest band.
+const lowest_middle = 3
+
+table thickness(dynamic: Dynamic) -> Int {
+  :p  => 1
+  :mp => 2
+  :mf => 3
+  :f  => 5
+  :ff => 7
+}
+
+pub fn draw(edit frame: Frame, top: Int, shown: Performance) {
+  bottom = top + band_rows
+  for row in top + 1..=bottom { frame.put(now_column, row, "│", faint) }
+  for index, wanted in shown.notes {
+    draw_note(edit frame, top, wanted, shown.verdicts.get(index), shown.now())
+  }
+
+  for column in 0..now_column {
+    tick = (shown.now() / ticks_per_column + column - now_column + 1) * ticks_per_column - 1
+    if shown.samples.get(tick) is some(sample) {
+      draw_ribbon(edit frame, column, bottom, lowest_middle + pitch_at(shown.notes, tick), sample)
+    }
+  }
+}
+
+fn column_of(tick: Int, now: Int) -> Int {
+  now_column + tick / ticks_per_column - now / ticks_per_column
+}
+
+// What's still to come is solid. What has gone by is a shadow, which shows wherever the ribbon
+// doesn't cover it.
+fn draw_note(edit frame: Frame, top: Int, wanted: Note, verdict: Verdict?, now: Int) {
+  style = Style { color: dynamic_color(wanted.dynamic) }
+  (first, end) = (column_of(wanted.start, now), column_of(wanted.end, now))
+  for column in max(first, 0)..min(end, screen_columns) {
+    for (row, block) in band(top + band_rows, lowest_middle + wanted.pitch, wanted.dynamic) {
+      if column < now_column {
+        frame.put(column, row, "░", faint)
+      } else {
+        frame.put(column, row, block, style)
+      }
+    }
+  }
+
+  if verdict is some(given) {
+    frame.put(end - given.grade.name.size - 1, top, given.grade.name, grade_style(given.grade))
+  } else {
+    // The label waits at the line while its note is played, and the next note's may cover it.
+    hair = hair_needed(wanted).map(millimeters => "{meters(millimeters)}").join("/")
+    frame.put(max(first, now_column) - 1, top, " {wanted.dynamic.name}", Style {
+      ..style,
+      bold: true,
+    })
+
+    if first >= now_column { frame.append(" {hair}m", style) }
+  }
+}
+
+fn draw_ribbon(edit frame: Frame, column: Int, bottom: Int, middle: Int, sample: Sample) {
+  row = bottom - middle / 2
+  style = tone_style(sample.tone)
+  match sample.tone {
+    _ if sample.is_short => frame.put(column, row, "×", alarm)
+    :silent => frame.put(column, row, "·", style)
+    :whistle => frame.put(column, row, "~", style)
+    :scrape => for offset in -1..=1 { frame.put(column, row + offset, "▚", style) }
+    :clean(dynamic) => for (at, block) in band(bottom, middle, dynamic) {
+      frame.put(column, at, block, style)
+    }
+  }
+}
+
+// Returns the rows that one column of a band covers, each with its block character.
+fn band(bottom: Int, middle: Int, dynamic: Dynamic) -> List<(Int, Text)> {
+  low = middle - thickness(dynamic) / 2
+  high = low + thickness(dynamic) - 1
+  var cells = List<(Int, Text)>()
+  for height in low / 2..=high / 2 {
+    block = if 2 * height < low { "▀" } else if 2 * height + 1 > high { "▄" } else { "█" }
+    cells.push((bottom - height, block))
+  }
+
+  cells
+}
+
+// The ribbon slides from each note's pitch to the next one's.
+fn pitch_at(notes: [Note], tick: Int) -> Int {
+  index = notes.find_where(next => tick < next.end) else return notes[notes.size - 1].pitch
+  next = notes[index]
+  if index == 0 or tick >= next.start { return next.pitch }
+
+  previous = notes[index - 1]
+  rise = Int(next.pitch) - previous.pitch
+  previous.pitch + rise * (tick - previous.end) / (next.start - previous.end)
+}
