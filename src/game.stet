@@ -1,17 +1,49 @@
 // The state of a sitting, and what the player can do to it. It knows nothing about the screen.
+import ./level { Level }
 import ./order { Call }
 import ./performance { Performance }
-import ./tune { Seed, Tune }
+import ./tune { Seed, Tune, seed_count }
 
-pub type Game { pub readonly tune: Tune, pub readonly performance: Performance }
+// The score that earns a place at the next level.
+const passing_score = 60
+
+pub type Stage = playing | review
+
+pub type Game {
+  pub readonly tune: Tune,
+  pub readonly performance: Performance,
+  pub readonly stage: Stage = :playing,
+}
+  // There's no review until every note has been graded.
+  claim if @stage is :review { @performance.verdicts.size == @performance.notes.size }
 
 pub fn Game.new(seed: Seed) -> Game {
   first = Tune.compose(:barn, seed)
   Game { tune: first, performance: Performance.new(first.notes) }
 }
 
-pub fn Game.call(edit self, call: Call) { @performance.call(call) }
+// Plays the current tune from its beginning.
+pub fn Game.start(edit self) {
+  @performance = Performance.new(@tune.notes)
+  @stage = :playing
+}
+
+pub fn Game.call(edit self, call: Call) {
+  if @stage is :playing { @performance.call(call) }
+}
 
 pub fn Game.tick(edit self) {
-  if not @performance.is_over() { @performance.step() }
+  if @stage is not :playing { return }
+  @performance.step()
+  if @performance.is_over() { @stage = :review }
+}
+
+pub fn Game.next_level(self) -> Level {
+  if @performance.score() < passing_score { return @tune.level }
+  Level.all.get(Int(@tune.level) + 1) else @tune.level
+}
+
+pub fn Game.start_next_tune(edit self) {
+  @tune = Tune.compose(@next_level(), (@tune.seed + 1) % seed_count)
+  @start()
 }

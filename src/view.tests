@@ -88,3 +88,51 @@ test "the tone gauge compares the tone with the note that's sounding" {
   player.press(keys, ticks: first.start + 1)
   expect player.screen().contains(remark)
 }
+
+// Types the tune's own bowing, and waits for the end.
+fn Player.perform(edit self) {
+  for cue in copy @state.tune.bowing {
+    @press("", ticks: cue.tick - @state.performance.now())
+    @press(match cue.call {
+      :faster => up
+      :slower => down
+      :press => " "
+      :reverse => "r"
+    })
+  }
+
+  @wait_for_end()
+}
+
+fn Player.wait_for_end(edit self) {
+  @press("", ticks: @state.performance.duration() - @state.performance.now())
+}
+
+test "typing the tune's bowing earns a full score and the next level" {
+  var player = Player.new()
+  player.perform()
+  for text in ["score 100", "The whole valley weeps", "next level"] {
+    expect player.screen().contains(text)
+  }
+
+  player.press("\r")
+  expect player.screen().contains("Market day #2") and player.state.stage == :playing
+}
+
+test "a poor score earns another tune at the same level, or the same tune again" {
+  var player = Player.new()
+  player.wait_for_end()
+  expect player.screen().contains("The cows have left")
+
+  (key, heading) = each(("\r", "Barn practice #2"), ("a", "Barn practice #1"))
+  player.press(key)
+  expect player.screen().contains(heading) and player.state.performance.now() == 0
+}
+
+test "calls that come after the end leave the review as it is" {
+  var player = Player.new()
+  player.wait_for_end()
+  before = player.screen()
+  player.press("fs r" + up + down + left + right, ticks: 5)
+  expect player.screen() == before
+}

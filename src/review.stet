@@ -1,0 +1,128 @@
+// The screen after a tune: a chart of the bow's journey, and a line for each note.
+import extra/tui { Frame, Style }
+import ./bow { bow_length }
+import ./fiddle { Sample }
+import ./note { Note, Verdict }
+import ./paint { alarm, dynamic_color, faint, grade_style, plain, seconds, strong, tone_style }
+import ./performance { Performance }
+
+const chart_left = 7
+const chart_columns = 72
+const chart_top = 3
+const chart_rows = 8
+const list_top = 15
+const list_rows = 8
+
+// A braille character is a grid of dots, two across and four down. These are their bits.
+const dot_bits: [[u32; 2]; 4] = [[0x01, 0x08], [0x02, 0x10], [0x04, 0x20], [0x40, 0x80]]
+const blank_braille: u32 = 0x2800
+
+// `model` is the tune as its own bowing plays it.
+pub fn draw(edit frame: Frame, played: Performance, model: Performance) {
+  frame.put(1, 1, summary(played), plain)
+  frame.put(1, chart_top, "{bow_length / 1000} m ┐", faint)
+  for row in 1..chart_rows - 1 { frame.put(chart_left - 1, chart_top + row, "│", faint) }
+  frame.put(2, chart_top + chart_rows - 1, "0 m ┘", faint)
+
+  draw_journey(edit frame, model.samples, _ => faint)
+  draw_journey(edit frame, played.samples, sample => Style {
+    ..tone_style(sample.tone),
+    bold: true,
+    dim: false,
+  })
+
+  draw_mishaps(edit frame, played.samples)
+  draw_legend(edit frame, chart_top + chart_rows + 2)
+  for index, verdict in played.verdicts {
+    draw_span(edit frame, index, played.notes[index], verdict, played.samples.size)
+    draw_entry(edit frame, index, played.notes[index], verdict, played.samples)
+  }
+}
+
+fn summary(played: Performance) -> Text {
+  short = played.verdicts.count(verdict => verdict.fault == :ran_short)
+  hair = if short == 0 {
+    "No note ran short"
+  } else {
+    "{short.with_noun("note", "notes")} ran short"
+  }
+
+  falls = if played.falls() == 0 { "nobody fell" } else { "there were {played.falls()} falls" }
+  "{reception(played.score())} {hair}, and {falls}."
+}
+
+table reception(score: Int) -> Str {
+  100     => "The whole valley weeps."
+  85..=99 => "Hats fly into the air."
+  60..=84 => "Feet are tapping."
+  30..=59 => "A polite cough."
+  else    => "The cows have left."
+}
+
+fn column_of(tick: Int, ticks: Int) -> Int { chart_left + tick * chart_columns / ticks }
+
+// The dots down from the top of the chart.
+fn depth_of(sample: Sample) -> Int {
+  (bow_length - sample.position) * (4 * chart_rows - 1) / bow_length
+}
+
+// Draws the bow's position against time.
+fn draw_journey(edit frame: Frame, samples: [Sample], style_of: fn(Sample) -> Style) {
+  var cells = Map<(Int, Int), u32>()
+  for tick, sample in samples {
+    (x, y) = (tick * 2 * chart_columns / samples.size, depth_of(sample))
+    edit dots = cells.get_or_insert((x / 2, y / 4), blank_braille)
+    dots |= dot_bits[y % 4][x % 2]
+    glyph = Char.of(dots) else panic("every braille pattern is a character")
+    frame.put(chart_left + x / 2, chart_top + y / 4, "{glyph}", style_of(sample))
+  }
+}
+
+// The bow runs short only at an end, so those marks go just outside the chart, where nothing else
+// can cover them.
+fn draw_mishaps(edit frame: Frame, samples: [Sample]) {
+  for tick, sample in samples {
+    column = column_of(tick, samples.size)
+    if sample.falls > 0 {
+      frame.put(column, chart_top + depth_of(sample) / 4, "@", alarm)
+    }
+
+    if sample.is_short {
+      row = if sample.position == 0 { chart_top + chart_rows } else { chart_top - 1 }
+      frame.put(column, row, "×", alarm)
+    }
+  }
+}
+
+fn draw_legend(edit frame: Frame, row: Int) {
+  frame.put(chart_left, row, "×", alarm)
+  frame.append(" ran short   ", faint)
+  frame.append("@", alarm)
+  frame.append(" pileup   ", faint)
+  frame.append("⠤⠤", strong)
+  frame.append(" your bowing   ⠤⠤ the old fiddler's", faint)
+}
+
+// Shows when the note was, under the chart.
+fn draw_span(edit frame: Frame, index: Size, wanted: Note, verdict: Verdict, ticks: Int) {
+  (first, end) = (column_of(wanted.start, ticks), column_of(wanted.end, ticks))
+  label = "{index + 1}".pad_end(end - first, '-')
+  frame.put(first, chart_top + chart_rows + 1, label, grade_style(verdict.grade))
+}
+
+fn draw_entry(edit frame: Frame, index: Size, wanted: Note, verdict: Verdict, samples: [Sample]) {
+  frame.put(
+    1 + 39 * (index / list_rows),
+    list_top + index % list_rows,
+    "{index + 1} ".pad_start(3),
+    faint,
+  )
+  frame.append(wanted.dynamic.name.pad_end(3), Style { color: dynamic_color(wanted.dynamic) })
+  frame.append(verdict.grade.name.pad_end(6), grade_style(verdict.grade))
+
+  fault = verdict.fault else return
+  frame.append(fault.description, if fault is :ran_short { alarm } else { plain })
+  if samples[wanted.start..wanted.end].find_where(sample => sample.is_short) is some(tick) {
+    frame.append(", {seconds(wanted.ticks() - tick)} to go", plain)
+  }
+}
