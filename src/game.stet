@@ -7,12 +7,12 @@ import ./tune { Seed, Tune, seed_count }
 // The score that earns a place at the next level.
 const passing_score = 60
 
-pub type Stage = playing | review
+pub type Stage = title | playing | paused | review
 
 pub type Game {
   pub readonly tune: Tune,
   pub readonly performance: Performance,
-  pub readonly stage: Stage = :playing,
+  pub readonly stage: Stage = :title,
 }
   // There's no review until every note has been graded.
   claim if @stage is :review { @performance.verdicts.size == @performance.notes.size }
@@ -20,6 +20,22 @@ pub type Game {
 pub fn Game.new(seed: Seed) -> Game {
   first = Tune.compose(:barn, seed)
   Game { tune: first, performance: Performance.new(first.notes) }
+}
+
+// Offers a tune from the level that many steps harder, if there is one.
+pub fn Game.change_level(edit self, steps: Int) {
+  chosen = Level.all.get(Int(@tune.level) + steps) else return
+  @tune = Tune.compose(chosen, @tune.seed)
+}
+
+pub fn Game.leave_tune(edit self) { @stage = :title }
+
+pub fn Game.pause(edit self) {
+  if @stage is :playing { @stage = :paused }
+}
+
+pub fn Game.resume(edit self) {
+  if @stage is :paused { @stage = :playing }
 }
 
 // Plays the current tune from its beginning.

@@ -59,10 +59,12 @@ pub fn put_centered(edit frame: Frame, row: Int, text: Str, style: Style) {
   frame.put((screen_columns - text.char_count()) / 2, row, text, style)
 }
 
-// Lists keys along the bottom row, each with what it does.
-pub fn put_keys(edit frame: Frame, keys: [(Str, Str)]) {
+// Lists keys along the bottom row. Each entry of `help` is a key and what it does, and there are
+// two spaces between entries.
+pub fn put_keys(edit frame: Frame, help: Str) {
   frame.put(1, screen_rows - 1, "", plain)
-  for (key, action) in keys {
+  for entry in help.split_text("  ") {
+    (key, some(action)) = entry.cut(' ') else panic("a key has no action")
     frame.append(key, strong)
     frame.append(" {action}  ", faint)
   }

@@ -1,35 +1,49 @@
 // Which screen is showing, and what each key does.
 import extra/term_ui as ui
-import extra/tui { Frame }
+import extra/tui { Frame, Style }
 import ./game { Game }
 import ./lane
 import ./order { Direction, ticks_per_second }
-import ./paint { faint, plain, put_keys, screen_columns, screen_rows, strong }
+import ./paint { faint, plain, put_centered, put_keys, screen_columns, screen_rows, strong }
 import ./panel
 import ./performance { rehearse }
 import ./review
 import ./scene
+import ./title
 
 const tick_time = 1s / ticks_per_second
 
 // This runs again after every key or timer, so it changes the state only inside a handler.
 pub fn show(edit state: Game) {
   if ui.is_pressed(:char('q')) { ui.quit() }
-  match state.stage {
-    :playing => handle_play(edit state)
-    :review => handle_review(edit state)
-  }
-
-  ui.canvas((edit frame) => {
-    var screen = Frame.new((screen_columns, screen_rows))
-    match state.stage {
-      :playing => draw_play(edit screen, state)
-      :review => draw_review(edit screen, state)
+  ui.with_size((columns, rows) => {
+    // The tune's timer isn't running while this shows, so the player loses nothing.
+    if columns < screen_columns or rows < screen_rows {
+      return ui.text(
+        "Forty villagers need more room: {screen_columns} columns by {screen_rows} rows."
+      )
     }
 
-    left = max(frame.columns - screen_columns, 0) / 2
-    frame.put_frame(left, max(frame.rows - screen_rows, 0) / 2, screen)
+    handle_events(edit state)
+    ui.canvas((edit frame) => {
+      frame.put_frame((columns - screen_columns) / 2, (rows - screen_rows) / 2, draw(state))
+    })
   })
+}
+
+fn handle_events(edit state: Game) {
+  match state.stage {
+    :title => handle_title(edit state)
+    :playing => handle_play(edit state)
+    :paused => handle_pause(edit state)
+    :review => handle_review(edit state)
+  }
+}
+
+fn handle_title(edit state: Game) {
+  if ui.is_pressed(:up) { state.change_level(-1) }
+  if ui.is_pressed(:down) { state.change_level(1) }
+  if ui.is_pressed(:enter) { state.start() }
 }
 
 fn handle_play(edit state: Game) {
@@ -40,6 +54,7 @@ fn handle_play(edit state: Game) {
   if ui.is_pressed(:char('r')) { state.call(:reverse) }
   if ui.is_pressed(:left) { steer(edit state, :left) }
   if ui.is_pressed(:right) { steer(edit state, :right) }
+  if ui.is_pressed(:char('p')) or ui.is_pressed(:escape) { state.pause() }
 }
 
 // An arrow reverses only if it points the other way, so a key that repeats doesn't turn twice.
@@ -47,10 +62,39 @@ fn steer(edit state: Game, wanted: Direction) {
   if state.performance.fiddle.crew.order.direction != wanted { state.call(:reverse) }
 }
 
+fn handle_pause(edit state: Game) {
+  if ui.is_pressed(:char('p')) or ui.is_pressed(:escape) { state.resume() }
+  if ui.is_pressed(:char('a')) { state.start() }
+  if ui.is_pressed(:char('m')) { state.leave_tune() }
+}
+
 // None of these keys is a call, so a player who's still calling at the end doesn't skip the review.
 fn handle_review(edit state: Game) {
   if ui.is_pressed(:enter) { state.start_next_tune() }
   if ui.is_pressed(:char('a')) { state.start() }
+  if ui.is_pressed(:char('m')) { state.leave_tune() }
+}
+
+fn draw(state: Game) -> Frame {
+  var frame = Frame.new((screen_columns, screen_rows))
+  match state.stage {
+    :title => title.draw(edit frame, state.tune)
+    :playing | :paused => draw_play(edit frame, state)
+    :review => draw_review(edit frame, state)
+  }
+
+  put_keys(edit frame, key_help(state) + "  q quit")
+  frame
+}
+
+fn key_help(state: Game) -> Text {
+  next = if state.next_level() == state.tune.level { "new tune" } else { "next level" }
+  match state.stage {
+    :title => "↑↓ level  enter play"
+    :playing => "↑ faster  ↓ slower  space press  ←→ reverse  p pause"
+    :paused => "p carry on  a again  m menu"
+    :review => "enter {next}  a again  m menu"
+  }
 }
 
 fn draw_play(edit frame: Frame, state: Game) {
@@ -58,20 +102,14 @@ fn draw_play(edit frame: Frame, state: Game) {
   lane.draw(edit frame, 1, state.performance)
   scene.draw(edit frame, 10, state.performance)
   panel.draw(edit frame, 19, state.performance)
-  put_keys(edit frame, [
-    ("↑", "faster"),
-    ("↓", "slower"),
-    ("space", "press"),
-    ("←→", "reverse"),
-    ("q", "quit"),
-  ])
+  if state.stage is :paused {
+    put_centered(edit frame, 18, " Paused ", Style { reverse: true })
+  }
 }
 
 fn draw_review(edit frame: Frame, state: Game) {
   draw_heading(edit frame, state)
   review.draw(edit frame, state.performance, rehearse(state.tune.notes, state.tune.bowing))
-  next = if state.next_level() == state.tune.level { "new tune" } else { "next level" }
-  put_keys(edit frame, [("enter", next), ("a", "again"), ("q", "quit")])
 }
 
 fn draw_heading(edit frame: Frame, state: Game) {

@@ -8,9 +8,14 @@ const left = "\x1b[D"
 // A player at a screen with no terminal.
 type Player { state: Game, session: ui.Session }
 
+fn Player.at_title() -> Player {
+  Player { state: Game.new(1), session: ui.Session.new((80, 24)) }
+}
+
+// A player at the start of the first tune.
 fn Player.new() -> Player {
-  var player = Player { state: Game.new(1), session: ui.Session.new((80, 24)) }
-  _ = player.screen()
+  var player = Player.at_title()
+  player.press("\r")
   player
 }
 
@@ -135,4 +140,56 @@ test "calls that come after the end leave the review as it is" {
   before = player.screen()
   player.press("fs r" + up + down + left + right, ticks: 5)
   expect player.screen() == before
+}
+
+test "the title offers each level, and stops at the first and the last" {
+  var player = Player.at_title()
+  player.press(up)
+  expect player.screen().contains(">  Barn practice")
+  player.press(down.repeat(9))
+  expect player.screen().contains(">  Royal visit")
+  player.press(up + "\r")
+  expect player.screen().contains("Harvest home #1") and player.state.performance.notes.size == 12
+}
+
+test "a pause stops the tune and the calls" {
+  var player = Player.new()
+  player.press("f", ticks: 10)
+  player.press("pfr ", ticks: 10)
+  expect player.screen().contains("Paused")
+  expect player.state.performance.now() == 10 and player.order() == Order { pace: 1 }
+
+  player.press("p", ticks: 5)
+  expect player.state.performance.now() == 15
+}
+
+test "the tune waits while the terminal is too small" {
+  var player = Player.new()
+  player.press("", ticks: 10)
+  player.session.resize(each((79, 24), (80, 23)))
+  player.press("", ticks: 10)
+  expect player.screen().contains("need more room") and player.state.performance.now() == 10
+
+  player.session.resize((120, 40))
+  player.press("", ticks: 5)
+  expect player.state.performance.now() == 15
+}
+
+test "a screen of any size can be drawn, and left" (columns: u8, rows: u8) {
+  var player = Player.new()
+  player.session.resize((Int(columns), Int(rows)))
+  player.press("q")
+  expect player.session.has_quit()
+}
+
+test "whatever keys are pressed, the notes being graded are the tune's" (steps: List<(u8, u8)>) {
+  var player = Player.new()
+  for (choice, pause) in steps {
+    events = player.session.active_events()
+    player.session.send_event(events[choice % events.size])
+    _ = player.screen()
+    for _ in 0..pause { player.state.tick() }
+    _ = player.screen()
+    expect player.state.stage is :title or player.state.performance.notes == player.state.tune.notes
+  }
 }
