@@ -13,6 +13,9 @@ pub type Game {
   pub readonly tune: Tune,
   pub readonly performance: Performance,
   pub readonly stage: Stage = :title,
+  // The tune's own bowing is making the calls, and not the player.
+  pub readonly is_watching: Bool = false,
+  pub readonly shows_hints: Bool = true,
 }
   // There's no review until every note has been graded.
   claim if @stage is :review { @performance.verdicts.size == @performance.notes.size }
@@ -25,8 +28,16 @@ pub fn Game.new(seed: Seed) -> Game {
 // Offers a tune from the level that many steps harder, if there is one.
 pub fn Game.change_level(edit self, steps: Int) {
   chosen = Level.all.get(Int(@tune.level) + steps) else return
-  @tune = Tune.compose(chosen, @tune.seed)
+  @choose_tune(chosen, @tune.seed)
 }
+
+// Hints give away how to budget the bow, so only the first two levels begin with them.
+fn Game.choose_tune(edit self, chosen: Level, seed: Seed) {
+  if chosen != @tune.level { @shows_hints = chosen is :barn | :market }
+  @tune = Tune.compose(chosen, seed)
+}
+
+pub fn Game.toggle_hints(edit self) { @shows_hints = not @shows_hints }
 
 pub fn Game.leave_tune(edit self) { @stage = :title }
 
@@ -42,16 +53,26 @@ pub fn Game.resume(edit self) {
 pub fn Game.start(edit self) {
   @performance = Performance.new(@tune.notes)
   @stage = :playing
+  @is_watching = false
+}
+
+pub fn Game.watch(edit self) {
+  @start()
+  @is_watching = true
 }
 
 pub fn Game.call(edit self, call: Call) {
-  if @stage is :playing { @performance.call(call) }
+  if @stage is :playing and not @is_watching { @performance.call(call) }
 }
 
 pub fn Game.tick(edit self) {
   if @stage is not :playing { return }
-  @performance.step()
-  if @performance.is_over() { @stage = :review }
+  if @is_watching { @performance.follow(@tune.bowing) } else { @performance.step() }
+
+  // Watching earns no review, and so no place at the next level.
+  if @performance.is_over() {
+    @stage = if @is_watching { :title } else { :review }
+  }
 }
 
 pub fn Game.next_level(self) -> Level {
@@ -60,6 +81,6 @@ pub fn Game.next_level(self) -> Level {
 }
 
 pub fn Game.start_next_tune(edit self) {
-  @tune = Tune.compose(@next_level(), (@tune.seed + 1) % seed_count)
+  @choose_tune(@next_level(), (@tune.seed + 1) % seed_count)
   @start()
 }

@@ -2,8 +2,9 @@
 import extra/tui { Frame, Style }
 import ./fiddle { Sample }
 import ./note { Note, Verdict }
+import ./order { Call, Order }
 import ./paint { alarm, dynamic_color, faint, grade_style, meters, screen_columns, tone_style }
-import ./performance { Performance }
+import ./performance { Cue, Performance }
 import ./stroke { hair_needed }
 import ./tone { Dynamic }
 
@@ -38,6 +39,32 @@ pub fn draw(edit frame: Frame, top: Int, shown: Performance) {
     if shown.samples.get(tick) is some(sample) {
       draw_ribbon(edit frame, column, bottom, lowest_middle + pitch_at(shown.notes, tick), sample)
     }
+  }
+}
+
+// Shows the calls of a bowing, each of which is due as it reaches the line.
+pub fn draw_hints(edit frame: Frame, row: Int, bowing: [Cue], now: Int) {
+  frame.put(now_column, row, "┴", faint)
+  var standing = Order {}
+  for cue in bowing {
+    standing = standing.after(cue.call)
+    column = column_of(cue.tick, now)
+    style = if column < now_column {
+      faint
+    } else {
+      Style { bold: true, reverse: column == now_column }
+    }
+
+    frame.put(column, row, hint_mark(cue.call, standing), style)
+  }
+}
+
+fn hint_mark(call: Call, after: Order) -> Text {
+  match call {
+    :faster => "↑"
+    :slower => "↓"
+    :press => if after.is_pressing { "●" } else { "○" }
+    :reverse => if after.direction is :left { "←" } else { "→" }
   }
 }
 

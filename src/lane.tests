@@ -1,5 +1,3 @@
-import ./order { Call }
-
 // Returns the lane partway through three notes, after these calls were made at the start.
 fn lane_after(calls: [Call], ticks: Int) -> List<Text> {
   var shown = Performance.new([
@@ -38,4 +36,11 @@ test "each kind of trouble has its own mark, which needs no color" {
   expect lane_after([:faster, :press], 100).join("").contains("▚▚▚▚")
   expect lane_after(run, 100).join("").contains("~~~~")
   expect lane_after(run, 190).join("").contains("××××")
+}
+
+test "hints show which way each press and reverse goes" {
+  calls = [Call.faster, :press, :press, :slower, :reverse, :reverse]
+  var frame = Frame.new((80, 1))
+  draw_hints(edit frame, 0, List.filled_by(6, i => Cue { tick: 10 * i + 10, call: calls[i] }), 0)
+  expect frame.text().trim() == "┴ ↑ ● ○ ↓ ← →"
 }

@@ -13,6 +13,7 @@ const lessons = [
   ("", "not at a stroll, or it scrapes."),
   ("Slow to a stroll", " before you reverse. Children"),
   ("", "turn at once, and elders don't."),
+  ("Hints", " pass under the notes. ● and ○ are space."),
 ]
 
 pub fn draw(edit frame: Frame, offered: Tune) {
@@ -20,14 +21,14 @@ pub fn draw(edit frame: Frame, offered: Tune) {
   scene.draw(edit frame, 3, Performance.new(offered.notes))
 
   for row, (lead, rest) in lessons {
-    frame.put(2, 14 + row, lead, strong)
+    frame.put(2, 13 + row, lead, strong)
     frame.append(rest, plain)
   }
 
   for row, choice in Level.all {
     is_chosen = choice == offered.level
-    frame.put(58, 14 + row, " {choice.title} ".pad_end(18), Style { reverse: is_chosen })
-    if is_chosen { frame.put(56, 14 + row, ">", strong) }
+    frame.put(58, 13 + row, " {choice.title} ".pad_end(18), Style { reverse: is_chosen })
+    if is_chosen { frame.put(56, 13 + row, ">", strong) }
   }
 
   put_centered(edit frame, 21, "The fiddler has chosen {offered.title}.", faint)

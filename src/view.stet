@@ -44,6 +44,7 @@ fn handle_title(edit state: Game) {
   if ui.is_pressed(:up) { state.change_level(-1) }
   if ui.is_pressed(:down) { state.change_level(1) }
   if ui.is_pressed(:enter) { state.start() }
+  if ui.is_pressed(:char('w')) { state.watch() }
 }
 
 fn handle_play(edit state: Game) {
@@ -54,6 +55,8 @@ fn handle_play(edit state: Game) {
   if ui.is_pressed(:char('r')) { state.call(:reverse) }
   if ui.is_pressed(:left) { steer(edit state, :left) }
   if ui.is_pressed(:right) { steer(edit state, :right) }
+  if ui.is_pressed(:char('h')) { state.toggle_hints() }
+  if state.is_watching and ui.is_pressed(:enter) { state.start() }
   if ui.is_pressed(:char('p')) or ui.is_pressed(:escape) { state.pause() }
 }
 
@@ -71,6 +74,7 @@ fn handle_pause(edit state: Game) {
 // None of these keys is a call, so a player who's still calling at the end doesn't skip the review.
 fn handle_review(edit state: Game) {
   if ui.is_pressed(:enter) { state.start_next_tune() }
+  if ui.is_pressed(:char('w')) { state.watch() }
   if ui.is_pressed(:char('a')) { state.start() }
   if ui.is_pressed(:char('m')) { state.leave_tune() }
 }
@@ -90,16 +94,21 @@ fn draw(state: Game) -> Frame {
 fn key_help(state: Game) -> Text {
   next = if state.next_level() == state.tune.level { "new tune" } else { "next level" }
   match state.stage {
-    :title => "↑↓ level  enter play"
-    :playing => "↑ faster  ↓ slower  space press  ←→ reverse  p pause"
+    :title => "↑↓ level  enter play  w watch the old fiddler"
+    :playing if state.is_watching => "enter take a turn yourself  p pause"
+    :playing => "↑ faster  ↓ slower  space press  ←→ reverse  h hints  p pause"
     :paused => "p carry on  a again  m menu"
-    :review => "enter {next}  a again  m menu"
+    :review => "enter {next}  a again  w watch the old fiddler  m menu"
   }
 }
 
 fn draw_play(edit frame: Frame, state: Game) {
   draw_heading(edit frame, state)
   lane.draw(edit frame, 1, state.performance)
+  if state.shows_hints or state.is_watching {
+    lane.draw_hints(edit frame, 9, state.tune.bowing, state.performance.now())
+  }
+
   scene.draw(edit frame, 10, state.performance)
   panel.draw(edit frame, 19, state.performance)
   if state.stage is :paused {

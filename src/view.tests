@@ -193,3 +193,28 @@ test "whatever keys are pressed, the notes being graded are the tune's" (steps: 
     expect player.state.stage is :title or player.state.performance.notes == player.state.tune.notes
   }
 }
+
+test "the early levels begin with hints, and h switches them" {
+  (steps, has_hints) = each((0, true), (1, true), (2, false))
+  var player = Player.at_title()
+  player.press(down.repeat(steps) + "\r")
+  expect player.screen().lines()[9].contains("↑") == has_hints
+  player.press("h")
+  expect player.screen().lines()[9].contains("↑") != has_hints
+}
+
+test "the old fiddler can't be put off, and earns the player nothing" {
+  var player = Player.at_title()
+  player.press("w", ticks: 100)
+  player.press("ffr ")
+  player.wait_for_end()
+  expect player.state.performance.score() == 100
+  expect player.screen().contains(">  Barn practice")
+}
+
+test "a player who has seen enough starts the tune afresh" {
+  var player = Player.at_title()
+  player.press("w", ticks: 100)
+  player.press("\rf", ticks: 100)
+  expect player.state.performance.now() == 100 and player.order() == Order { pace: 1 }
+}
