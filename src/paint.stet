@@ -49,9 +49,9 @@ pub fn tone_name(heard: Tone) -> Text {
 // Rounded to the nearest whole meter.
 pub fn meters(millimeters: Int) -> Int { (millimeters + 500) / 1000 }
 
-// To a tenth of a second, rounded down.
+// To a tenth of a second, rounded up so that a single tick still shows.
 pub fn seconds(ticks: Int) -> Text {
-  tenths = ticks * 10 / ticks_per_second
+  tenths = (ticks * 10).ceil_div(ticks_per_second)
   "{tenths / 10}.{tenths % 10} s"
 }
 

@@ -122,7 +122,6 @@ fn draw_entry(edit frame: Frame, index: Size, wanted: Note, verdict: Verdict, sa
 
   fault = verdict.fault else return
   frame.append(fault.description, if fault is :ran_short { alarm } else { plain })
-  if samples[wanted.start..wanted.end].find_where(sample => sample.is_short) is some(tick) {
-    frame.append(", {seconds(wanted.ticks() - tick)} to go", plain)
-  }
+  short_ticks = samples[wanted.start..wanted.end].count(sample => sample.is_short)
+  if short_ticks > 0 { frame.append(" for {seconds(short_ticks)}", plain) }
 }

@@ -20,7 +20,12 @@ test "the review marks where the bow ran short, on the chart and in the list" {
   lines = review_of(notes, at_once([:faster, :faster, :faster]))
   expect lines[1] == " Feet are tapping. 1 note ran short, and nobody fell."
   expect lines[2] == " ".repeat(54) + "×".repeat(25)
-  expect lines[15..17] == ["  1 mf sweet", "  2 mf rough ran short, 4.5 s to go"]
+  expect lines[15..17] == ["  1 mf sweet", "  2 mf rough ran short for 4.6 s"]
+}
+
+test "a note that gets going again is charged only for the time that it was short" {
+  lines = review_of(notes, at_once([:reverse, :faster]) + [Cue { tick: 40, call: :reverse }])
+  expect lines[15..17] == ["  1 mf lost  ran short for 1.2 s", "  2 mf lost  too soft"]
 }
 
 test "running short at the other end is marked below the chart" {

@@ -8,7 +8,8 @@ import ./tune { Tune }
 
 const lessons = [
   ("Call the pace", " so that the ribbon fills each note."),
-  ("Loud notes eat bow.", " Save hair for the long ones."),
+  ("Loud notes eat bow.", " “mf 8/12m” takes 8 m of hair"),
+  ("", "pressed, or 12 m light. You have 30 m."),
   ("Press", " for more sound from less hair, but"),
   ("", "not at a stroll, or it scrapes."),
   ("Slow to a stroll", " before you reverse. Children"),
@@ -21,14 +22,14 @@ pub fn draw(edit frame: Frame, offered: Tune) {
   scene.draw(edit frame, 3, Performance.new(offered.notes))
 
   for row, (lead, rest) in lessons {
-    frame.put(2, 13 + row, lead, strong)
+    frame.put(2, 12 + row, lead, strong)
     frame.append(rest, plain)
   }
 
   for row, choice in Level.all {
     is_chosen = choice == offered.level
-    frame.put(58, 13 + row, " {choice.title} ".pad_end(18), Style { reverse: is_chosen })
-    if is_chosen { frame.put(56, 13 + row, ">", strong) }
+    frame.put(58, 12 + row, " {choice.title} ".pad_end(18), Style { reverse: is_chosen })
+    if is_chosen { frame.put(56, 12 + row, ">", strong) }
   }
 
   put_centered(edit frame, 21, "The fiddler has chosen {offered.title}.", faint)

@@ -81,7 +81,7 @@ test "the chart shows the order at once, and the gauges show what the bow really
   for text in ["[mf]", "tone silent", "30 m →"] { expect player.screen().contains(text) }
 
   player.press("", ticks: 50)
-  for text in ["tone mf", "26 m →", "lasts 12.8 s"] { expect player.screen().contains(text) }
+  for text in ["tone mf", "26 m →", "lasts 12.9 s"] { expect player.screen().contains(text) }
 }
 
 test "the tone gauge compares the tone with the note that's sounding" {
