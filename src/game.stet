@@ -84,3 +84,9 @@ pub fn Game.start_next_tune(edit self) {
   @choose_tune(@next_level(), (@tune.seed + 1) % seed_count)
   @start()
 }
+
+test "the last seed is followed by the first" {
+  var state = Game.new(999_999)
+  state.start_next_tune()
+  expect state.tune.seed == 0
+}

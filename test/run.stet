@@ -1,6 +1,5 @@
 // Types into the built program, PROGRAM, on a terminal of its own, and checks what it draws.
-//
-// Keep this to starting, a key or two and quitting. Test whole screens with a ui.Session.
+// It plays one tune badly, in real time, which takes about 40 seconds.
 import exec
 import net
 import settings
@@ -25,13 +24,14 @@ fn main() {
     input_permit: exec.any_input(),
   }
 
-  // To pass arguments, write "{program} ARG" in place of `program`.
   :started(child) = exec.start(program, options) else panic("it didn't start")
   terminal = Exec.stream(child, :input) else panic("it has no terminal")
   var screen = tui.Pane.new(80, 24, 0)
   wait_for(terminal, edit screen, "Barn practice")
-  terminal.add("\rf".bytes)
-  wait_for(terminal, edit screen, "Faster!")
+  terminal.add("\rffff".bytes)
+  wait_for(terminal, edit screen, "[whistle]")
+  wait_for(terminal, edit screen, "Out of hair!")
+  wait_for(terminal, edit screen, "notes ran short")
   terminal.add("q".bytes)
 
   // Read to the end, since it can't end while the terminal's buffer is full.
