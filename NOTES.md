@@ -11,3 +11,16 @@
 4. Each note is graded once, when it ends, and its grade never changes.
 5. If the bow ran short during a note, the review says so, and it never says so of another note.
 6. Nobody falls over unless I reverse, and reversing is always safe once the whole crew is down to a stroll.
+
+## Other rules
+- A note is graded by its best unbroken stretch of clean tone, in which a loudness that's one step out counts half. It's sweet from 85% of the note, fair from 60% and rough from 30%, and otherwise lost. A note that ran short is fair at best.
+- Sweet, fair and rough earn 3, 2 and 1 points, and the score is the percentage of the tune's points. A score of 60 makes the next tune one level harder. Any level can also be chosen from the menu.
+- The next tune has the next seed, and 999999 is followed by 0.
+- The bow runs short when the crew pulls against its end. Resting there doesn't count. Running short between notes is marked on the review's chart, but costs no note anything.
+- Someone who falls is down for 3 to 5 seconds, and the bow is slower and lighter without them. A pileup costs nothing else.
+- The end of the bow stops the crew, but they keep shoving, so reversing there without slowing down can still cause a pileup.
+- The crew is the same in every tune. Anyone who's still going the wrong way is drawn in yellow.
+- A left or right arrow reverses only if it points against the standing order.
+- Hints are on at first in the first two levels. They show the tune's own bowing, and don't adapt to what the player has done.
+- Watching the old fiddler earns no review and no level.
+- The tune waits while the terminal is too small. On a terminal that can't keep up, it slows down and skips nothing.
