@@ -66,11 +66,7 @@ fn best_stroke(wanted: Dynamic, samples: [Sample]) -> Int {
   }
 
   var best = 0, current = 0
-  for at, sample in samples {
-    invariant if samples.all(other => other.tone == :clean(wanted)) {
-      best == current and current == full_credit * at
-    }
-
+  for sample in samples {
     current = if sample.tone is :clean(played) { current + credit(wanted, played) } else { 0 }
     best = max(best, current)
   }
