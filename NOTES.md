@@ -3,6 +3,7 @@
 ## Open questions about the spec
 - It names four calls, and none of them takes weight off the bow. So "press" is a switch: calling it again tells the crew to ease off.
 - It doesn't say whether the gaps between notes have to be silent. They aren't graded, so the player may use them to turn, or to haul the bow to a better place.
+- Rule 6 doesn't say what "down to a stroll" means for a crew that's held still by the end of the bow. It counts once the standing order is a stroll or a halt. Anywhere else, it's enough that nobody is moving faster than 1 m/s, whatever has been called.
 
 ## Rules that must always hold
 1. The bow never travels beyond either end, whatever I call.
@@ -19,6 +20,7 @@
 - The bow runs short when the crew pulls against its end. Resting there doesn't count. Running short between notes is marked on the review's chart, but costs no note anything.
 - Someone who falls is down for 3 to 5 seconds, and the bow is slower and lighter without them. A pileup costs nothing else.
 - The end of the bow stops the crew, but they keep shoving, so reversing there without slowing down can still cause a pileup.
+- Reversing from a stroll overtakes any call to hurry that's still on its way down the line, so nobody speeds up the old way.
 - The crew is the same in every tune. Anyone who's still going the wrong way is drawn in yellow.
 - A left or right arrow reverses only if it points against the standing order.
 - Hints are on at first in the first two levels. They show the tune's own bowing, and don't adapt to what the player has done.

@@ -75,16 +75,33 @@ pub type Crew {
   pub readonly order: Order = Order {},
   // The order at each of the last few ticks, newest first.
   recent_orders: [Order; max_lag + 1] = [Order {}; max_lag + 1],
+  // The end of the bow stopped them on the latest tick.
+  pub readonly is_halted: Bool = false,
 }
 
 pub fn Crew.new() -> Crew { Crew {} }
 
-pub fn Crew.call(edit self, call: Call) { @order = @order.after(call) }
+pub fn Crew.call(edit self, call: Call) {
+  // Older calls may still be on their way to the slower villagers, who would otherwise speed up
+  // the old way just as their neighbors turn.
+  if call is :reverse and @is_down_to_a_stroll() {
+    for edit unheard in @recent_orders { unheard.pace = min(unheard.pace, 1) }
+  }
+
+  @order = @order.after(call)
+}
+
+// A crew that's held by the end of the bow is still shoving at the pace that was called.
+fn Crew.is_down_to_a_stroll(self) -> Bool {
+  @villagers.all(villager => villager.velocity.abs() <= stroll)
+    and not (@is_halted and @order.pace > 1)
+}
 
 // Moves on by one tick, and returns how many villagers fell over.
 pub fn Crew.step(edit self) -> Size {
   for age in reverse 0..max_lag { @recent_orders[age + 1] = @recent_orders[age] }
   @recent_orders[0] = @order
+  @is_halted = false
 
   for place, kind in lineup { @villagers[place].follow(kind, @recent_orders[kind.lag]) }
   @pile_up()
@@ -129,4 +146,5 @@ pub fn Crew.pressure(self) -> Pressure { @villagers.sum(villager => Int(villager
 // Everyone stops dead, as they do when the bow comes to its end.
 pub fn Crew.halt(edit self) {
   for edit villager in @villagers { villager.velocity = 0 }
+  @is_halted = true
 }

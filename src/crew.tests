@@ -77,3 +77,13 @@ test "after a reversal from a stroll, only another can topple anyone" (steps: Li
     expect crew.wait(pause) == 0
   }
 }
+
+test "one villager who's still faster than a stroll makes a reversal sudden" {
+  var crew = Crew.new()
+  for _ in 0..4 { crew.call(:faster) }
+  _ = crew.wait(4)
+  expect crew.pull() < 50 and crew.villagers[0].velocity == 75
+
+  for call in [Call.slower, :slower, :slower, :reverse] { crew.call(call) }
+  expect crew.wait(100) > 0
+}

@@ -53,3 +53,54 @@ test "no calls take the bow past an end, or get a sound from it at rest" (steps:
     }
   }
 }
+
+// Returns how many fall, given each call and the tick at which it's made. The last call is a
+// reversal, which has to come when nobody is going faster than a stroll.
+fn falls_after(cues: [(Int, Call)]) -> Int {
+  var fiddle = Fiddle.new(), now = 0, falls = 0
+  for (tick, call) in cues {
+    falls += fiddle.play([], tick - now).sum(sample => sample.falls)
+    fiddle.call(call)
+    now = tick
+  }
+
+  expect fiddle.crew.villagers.all(villager => villager.velocity.abs() <= 50)
+  falls + fiddle.play([], 200).sum(sample => sample.falls)
+}
+
+test "a call to hurry that was taken back topples nobody at the next reversal" {
+  expect falls_after([(0, :faster), (20, :faster), (21, :slower), (23, :reverse)]) == 0
+}
+
+test "a call to hurry that nobody has acted on yet topples nobody at the next reversal" {
+  expect falls_after([(0, :faster), (20, :faster), (21, :reverse)]) == 0
+}
+
+test "a crew that's standing at the end can reverse as soon as it's told to stroll" {
+  jog = List.filled(3, (0, Call.faster))
+  expect falls_after(jog + [(260, :slower), (262, :slower), (264, :reverse)]) == 0
+}
+
+// The pauses are short, so that calls are often still on their way down the line.
+type Pause = Int where 0 <= it <= 12
+
+test "whatever came before, nobody falls if every reversal waits for a stroll" (
+  steps: List<(Call, Pause)>,
+) {
+  var fiddle = Fiddle.new()
+  (opening, ticks) = each((0, 0), (1, 20), (3, 20), (3, 260))
+  var latest = fiddle.play(List.filled(opening, Call.faster), ticks).last() else Sample {}
+  for (call, pause) in steps {
+    is_too_soon = fiddle.crew.villagers.any(villager => villager.velocity.abs() > 50)
+      or (latest.is_short and fiddle.crew.order.pace > 1)
+    for sample in fiddle.play(
+      [if call is :reverse and is_too_soon { :slower } else { call }],
+      pause,
+    ) {
+      expect sample.falls == 0
+      latest = sample
+    }
+  }
+
+  expect fiddle.play([], 40).all(sample => sample.falls == 0)
+}
