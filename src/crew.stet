@@ -79,9 +79,37 @@ pub type Crew {
   pub readonly is_halted: Bool = false,
 }
 
-pub fn Crew.new() -> Crew { Crew {} }
+// Nobody is going the wrong way faster than a stroll, or has yet to hear a call to. A crew starts
+// out like this, nobody falls while it lasts, and only a sudden reversal ends it.
+pub spec fn Crew.is_steady(self) -> Bool {
+  (every villager in @villagers { villager.velocity * @order.direction.sign >= -50 })
+    and every unheard in @recent_orders {
+      unheard.direction == @order.direction or unheard.pace <= 1
+    }
+}
+
+// Making this call now would turn a crew that isn't down to a stroll.
+pub spec fn Crew.is_sudden(self, call: Call) -> Bool {
+  call is :reverse
+    and ((any villager in @villagers { villager.velocity.abs() > 50 })
+      or (@is_halted and @order.pace > 1))
+}
+
+pub fn Crew.new() -> Crew {
+  claim result.is_steady()
+
+  Crew {}
+}
 
 pub fn Crew.call(edit self, call: Call) {
+  // A call moves nobody until it's heard.
+  claim @order == (old @order).after(call) and @villagers == old @villagers
+
+  // A reversal from a stroll is safe even if the one before it wasn't.
+  claim if not (old self).is_sudden(call) and (call is :reverse or (old self).is_steady()) {
+    @is_steady()
+  }
+
   // Older calls may still be on their way to the slower villagers, who would otherwise speed up
   // the old way just as their neighbors turn.
   if call is :reverse and @is_down_to_a_stroll() {
@@ -99,6 +127,16 @@ fn Crew.is_down_to_a_stroll(self) -> Bool {
 
 // Moves on by one tick, and returns how many villagers fell over.
 pub fn Crew.step(edit self) -> Size {
+  claim @order == old @order and not @is_halted
+  claim if (old self).is_steady() { result == 0 and @is_steady() }
+
+  // Nobody goes down without being counted.
+  claim if result == 0 {
+    every place in 0..crew_size {
+      @villagers[place].ticks_down <= old @villagers[place].ticks_down
+    }
+  }
+
   for age in reverse 0..max_lag { @recent_orders[age + 1] = @recent_orders[age] }
   @recent_orders[0] = @order
   @is_halted = false

@@ -17,10 +17,18 @@ pub data Sample {
 
 pub type Fiddle { pub readonly crew: Crew, pub readonly bow: Bow }
 
-pub fn Fiddle.new() -> Fiddle { Fiddle { crew: Crew.new(), bow: Bow.new() } }
+pub fn Fiddle.new() -> Fiddle {
+  claim result.crew.is_steady()
+
+  Fiddle { crew: Crew.new(), bow: Bow.new() }
+}
 
 pub fn Fiddle.call(edit self, call: Call) {
-  claim @bow == old @bow
+  claim @bow == old @bow and @crew.villagers == old @crew.villagers
+  claim @crew.order == (old @crew.order).after(call)
+  claim if not (old @crew).is_sudden(call) and (call is :reverse or (old @crew).is_steady()) {
+    @crew.is_steady()
+  }
 
   @crew.call(call)
 }
@@ -35,6 +43,10 @@ pub fn Fiddle.step(edit self) -> Sample {
   // The bow runs short only at an end, and otherwise keeps up with the crew.
   claim if result.is_short { @bow.position == 0 or @bow.position == bow_length }
   claim if not result.is_short { @bow.position == old @bow.position + @crew.pull() }
+  claim @crew.is_halted == result.is_short
+
+  // Nobody falls in a steady crew, and the end of the bow doesn't unsteady it.
+  claim if (old @crew).is_steady() { result.falls == 0 and @crew.is_steady() }
 
   falls = @crew.step()
   pull = @crew.pull()
