@@ -57,3 +57,16 @@ pub fn Fiddle.step(edit self) -> Sample {
   speed: Speed = travel.abs()
   Sample { tone: tone_of(speed, @crew.pressure()), position: @bow.position, is_short, falls }
 }
+
+// These two let a claim say exactly what a call and a step do.
+pub fn Fiddle.after_call(self, call: Call) -> Fiddle {
+  var next = copy self
+  next.call(call)
+  next
+}
+
+pub fn Fiddle.after_step(self) -> (Fiddle, Sample) {
+  var next = copy self
+  sample = next.step()
+  (next, sample)
+}

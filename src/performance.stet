@@ -1,7 +1,9 @@
 // One playing of a tune: what the fiddle did at each tick, and the grade of each note so far.
+import ./bow { bow_length }
 import ./fiddle { Fiddle, Sample }
 import ./note { Grade, Note, Verdict, judge }
 import ./order { Call, ticks_per_second }
+import ./tone { tone_of }
 
 // Notes in the order that they're played, with none overlapping.
 pub type Melody = List<Note>
@@ -27,10 +29,30 @@ pub type Performance {
   claim @verdicts.size <= @notes.size
   claim every i in 0..@notes.size { (i < @verdicts.size) == (@notes[i].end <= @samples.size) }
 
+  // Each verdict comes from the samples of that note's own ticks.
+  claim every i in 0..@verdicts.size {
+    @verdicts[i] == judge(@notes[i].dynamic, @samples[@notes[i].start..@notes[i].end])
+  }
+
   // A verdict says that the bow ran short exactly when it did so during that note.
   claim every i in 0..@verdicts.size {
     (@verdicts[i].fault == :ran_short)
       == any tick in @notes[i].start..@notes[i].end { @samples[tick].is_short }
+  }
+
+  // The samples follow the bow, which is silent at every tick that it stayed where it was.
+  claim @fiddle.bow.position == position_after(@samples, @samples.size)
+  claim every tick, sample in @samples {
+    0 <= sample.position <= bow_length
+      and if sample.position == position_after(@samples, tick) { sample.tone is :silent }
+  }
+
+  // Whichever method records a tone, it's the one for the bow's real travel and the crew's weight.
+  claim every method {
+    every sample in @samples[old @samples.size..] {
+      sample.tone
+        == tone_of((@fiddle.bow.position - old @fiddle.bow.position).abs(), @fiddle.crew.pressure())
+    }
   }
 
   // No verdict is ever changed or taken back, and nor is anything that was played.
@@ -42,7 +64,14 @@ pub type Performance {
       and @samples[..old @samples.size] == old @samples
   }
 
+// Where the samples say that the bow was after that many ticks.
+spec fn position_after(samples: [Sample], ticks: Int) -> Int {
+  if 0 < ticks <= samples.size { samples[ticks - 1].position } else { 0 }
+}
+
 pub fn Performance.new(take notes: Melody) -> Performance {
+  claim result.notes == notes and result.samples.is_empty() and result.fiddle == Fiddle.new()
+
   Performance { notes, fiddle: Fiddle.new() }
 }
 
@@ -57,21 +86,30 @@ pub fn Performance.is_over(self) -> Bool {
   @now() >= @duration()
 }
 
-pub fn Performance.latest_sample(self) -> Sample { @samples.last() else Sample {} }
+pub fn Performance.latest_sample(self) -> Sample {
+  claim if @samples.size > 0 {
+    result == @samples[@samples.size - 1]
+  } else {
+    result.tone is :silent
+  }
+
+  @samples.last() else Sample {}
+}
 
 // The note that's sounding, or else the one that's coming.
 pub fn Performance.current_note(self) -> Note? { @notes.get(@verdicts.size) }
 
 pub fn Performance.call(edit self, call: Call) {
+  claim @fiddle == (old @fiddle).after_call(call) and @samples == old @samples
+
   @fiddle.call(call)
   @latest_cue = Cue { tick: @now(), call }
 }
 
 pub fn Performance.step(edit self) {
-  claim @samples.size == old @samples.size + 1
-  claim every i in old @verdicts.size..@verdicts.size {
-    @verdicts[i] == judge(@notes[i].dynamic, @samples[@notes[i].start..@notes[i].end])
-  }
+  // The fiddle takes exactly one step, and what's recorded is that step's sample.
+  claim @fiddle == (old @fiddle).after_step().0
+  claim @samples == old @samples + [(old @fiddle).after_step().1]
 
   ending = @current_note()
   @samples.push(@fiddle.step())

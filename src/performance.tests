@@ -48,3 +48,17 @@ test "playing on past the end grades nothing again" {
   for _ in 0..100 { performance.step() }
   expect performance.verdicts == graded and performance.score() == 0
 }
+
+test "a performance records what a fiddle of its own does with the same calls" (
+  steps: List<(Call, u8)>,
+) {
+  var performance = Performance.new(two_long_notes), alone = Fiddle.new()
+  for (call, pause) in steps {
+    performance.call(call)
+    alone.call(call)
+    for _ in 0..pause {
+      performance.step()
+      expect performance.latest_sample() == alone.step()
+    }
+  }
+}
