@@ -145,6 +145,13 @@ pub fn Crew.step(edit self) -> Size {
   @pile_up()
 }
 
+// This lets a claim say exactly what a step does.
+pub fn Crew.after_step(self) -> (Crew, Size) {
+  var next = copy self
+  fallen = next.step()
+  (next, fallen)
+}
+
 // Collisions are judged before anyone falls, so a pileup spreads along the line a villager a tick.
 fn Crew.pile_up(edit self) -> Size {
   // Nobody falls unless someone is going the wrong way faster than a stroll.
@@ -176,10 +183,17 @@ fn collide(left: Villager, right: Villager, called: Direction) -> Bool {
 
 // The bow goes at the crew's average speed, so anyone who has fallen holds it back.
 pub fn Crew.pull(self) -> Velocity {
+  claim (40 * result - @villagers.sum(villager => villager.velocity)).abs() < 40
+  claim if @villagers.all(villager => villager.velocity == 0) { result == 0 }
+
   @villagers.sum(villager => Int(villager.velocity)) / crew_size
 }
 
-pub fn Crew.pressure(self) -> Pressure { @villagers.sum(villager => Int(villager.weight)) / 1000 }
+pub fn Crew.pressure(self) -> Pressure {
+  claim 0 <= @villagers.sum(villager => villager.weight) - 1000 * result < 1000
+
+  @villagers.sum(villager => Int(villager.weight)) / 1000
+}
 
 // Everyone stops dead, as they do when the bow comes to its end.
 pub fn Crew.halt(edit self) {

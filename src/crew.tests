@@ -87,3 +87,38 @@ test "one villager who's still faster than a stroll makes a reversal sudden" {
   for call in [Call.slower, :slower, :slower, :reverse] { crew.call(call) }
   expect crew.wait(100) > 0
 }
+
+test "each kind of villager first moves after a lag of their own, of half a second at most" {
+  var crew = Crew.new()
+  crew.call(:faster)
+  for tick in 0..=10 {
+    _ = crew.step()
+    for place, kind in lineup {
+      expect (crew.villagers[place].velocity > 0) == (tick >= kind.lag)
+    }
+  }
+
+  expect crew.villagers.all(villager => villager.velocity > 0)
+}
+
+test "each fall is counted once, and lies still and weightless for 3 to 5 seconds" {
+  var crew = settled_at(each(2..=4), each(Direction.all)), ticks_down = [0; crew_size]
+  crew.call(:reverse)
+  for _ in 0..200 {
+    before = crew.villagers
+    counted = crew.step()
+    var newly_down = 0
+    for place, villager in crew.villagers {
+      if villager.is_down() {
+        expect villager.velocity == 0 and villager.weight == 0
+        ticks_down[place] += 1
+        if not before[place].is_down() { newly_down += 1 }
+      }
+    }
+
+    expect counted == newly_down
+  }
+
+  expect ticks_down.any(ticks => ticks > 0)
+  expect ticks_down.all(ticks => ticks == 0 or 60 <= ticks <= 100)
+}

@@ -45,6 +45,15 @@ pub fn Fiddle.step(edit self) -> Sample {
   claim if not result.is_short { @bow.position == old @bow.position + @crew.pull() }
   claim @crew.is_halted == result.is_short
 
+  // It runs short exactly when the crew pulls for more hair than there is.
+  claim result.is_short
+    == not (0 <= old @bow.position + (old @crew).after_step().0.pull() <= bow_length)
+  claim @bow.position
+    == (old @bow.position + (old @crew).after_step().0.pull()).clamp(0, bow_length)
+
+  // The sample counts the crew's falls.
+  claim result.falls == (old @crew).after_step().1
+
   // Nobody falls in a steady crew, and the end of the bow doesn't unsteady it.
   claim if (old @crew).is_steady() { result.falls == 0 and @crew.is_steady() }
 

@@ -104,3 +104,10 @@ test "whatever came before, nobody falls if every reversal waits for a stroll" (
 
   expect fiddle.play([], 40).all(sample => sample.falls == 0)
 }
+
+test "a pileup is heard, though the order is still a pressed run" {
+  var fiddle = Fiddle.new()
+  _ = fiddle.play([:faster, :faster, :faster, :faster, :press], 100)
+  expect fiddle.play([:reverse], 50)[49].tone != :clean(:ff)
+  expect fiddle.play([], 90).any(sample => sample.tone == :clean(:ff))
+}

@@ -22,3 +22,11 @@ test "scrapes and whistles begin at exact speeds" {
   expect tone_of(160, 80) == :clean(:mf)
   expect tone_of(161, 80) == :whistle
 }
+
+test "each dynamic begins at an exact speed" {
+  (first_speed, below, from) =
+    each((60, Dynamic.p, Dynamic.mp), (100, Dynamic.mp, Dynamic.mf), (150, Dynamic.mf, Dynamic.f))
+  expect tone_of(first_speed - 1, 100) == :clean(below)
+    and tone_of(first_speed, 100) == :clean(from)
+  expect tone_of(174, 120) == :clean(:f) and tone_of(175, 120) == :clean(:ff)
+}
