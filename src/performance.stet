@@ -118,9 +118,29 @@ pub fn Performance.step(edit self) {
   }
 }
 
+// The fiddle once the bowing's calls for that tick have been made, in order.
+pub spec fn after_cues(start: Fiddle, bowing: [Cue], tick: Int) -> Fiddle {
+  latest = bowing.last() else return start
+  before = after_cues(start, bowing[..bowing.size - 1], tick)
+  if latest.tick == tick { before.after_call(latest.call) } else { before }
+}
+
+// A fresh fiddle once it has been played by a bowing for that many ticks.
+pub spec fn replayed(bowing: [Cue], ticks: Int) -> Fiddle {
+  if ticks <= 0 { return Fiddle.new() }
+  after_cues(replayed(bowing, ticks - 1), bowing, ticks - 1).after_step().0
+}
+
 // Makes the calls that the bowing has for this tick, and then plays the tick.
 pub fn Performance.follow(edit self, bowing: [Cue]) {
-  for cue in bowing {
+  claim @fiddle == after_cues(old @fiddle, bowing, old @samples.size).after_step().0
+  claim @samples
+    == old @samples + [after_cues(old @fiddle, bowing, old @samples.size).after_step().1]
+
+  for done, cue in bowing {
+    invariant @samples == old @samples
+    invariant @fiddle == after_cues(old @fiddle, bowing[..done], @samples.size)
+
     if cue.tick == @now() { @call(cue.call) }
   }
 
@@ -138,7 +158,22 @@ pub fn Performance.falls(self) -> Int { @samples.sum(sample => sample.falls) }
 pub fn rehearse(notes: Melody, bowing: [Cue]) -> Performance {
   claim result.notes == notes and result.verdicts.size == notes.size
 
+  // It goes on for a second after the last note, and each sample is what the bowing really plays.
+  claim result.samples.size == notes[notes.size - 1].end + 20
+  claim every tick, sample in result.samples {
+    sample == after_cues(replayed(bowing, tick), bowing, tick).after_step().1
+  }
+
   var performance = Performance.new(notes)
-  while not performance.is_over() { performance.follow(bowing) }
+  while not performance.is_over() {
+    invariant performance.samples.size <= notes[notes.size - 1].end + 20
+    invariant performance.fiddle == replayed(bowing, performance.samples.size)
+    invariant every tick, sample in performance.samples {
+      sample == after_cues(replayed(bowing, tick), bowing, tick).after_step().1
+    }
+
+    performance.follow(bowing)
+  }
+
   performance
 }

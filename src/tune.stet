@@ -16,7 +16,10 @@ pub type Tune {
   pub readonly notes: Melody,
   pub readonly bowing: List<Cue>,
 }
-  claim is_flawless(@notes, @bowing)
+  // These don't call is_flawless, or a slip in that check would loosen them too.
+  claim every i in 0..@notes.size { rehearse(@notes, @bowing).verdicts[i].grade is :sweet }
+  claim every sample in rehearse(@notes, @bowing).samples { sample.falls == 0 }
+  claim every sample in rehearse(@notes, @bowing).samples { not sample.is_short }
 
 // Plays the bowing from the start with a fresh crew, just as a player's calls are played.
 fn is_flawless(notes: Melody, bowing: [Cue]) -> Bool {
@@ -26,6 +29,8 @@ fn is_flawless(notes: Melody, bowing: [Cue]) -> Bool {
 }
 
 pub fn Tune.compose(level: Level, seed: Seed) -> Tune {
+  claim result.level == level and result.seed == seed
+
   var rng = random.stream(seed, Int(level))
   title = make_title(edit rng)
   loop {
