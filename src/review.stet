@@ -19,6 +19,16 @@ const blank_braille: u32 = 0x2800
 
 // `model` is the tune as its own bowing plays it.
 pub fn draw(edit frame: Frame, played: Performance, model: Performance) {
+  // What's marked and listed is the player's performance, and each note has its own verdict.
+  claim draw_mishaps(samples: played.samples) called
+  claim before draw_mishaps(_, samples) { samples == played.samples }
+  claim every graded in 0..played.verdicts.size { draw_entry(index: graded) called }
+  claim before draw_entry(_, index, wanted, verdict, _) {
+    index < played.verdicts.size
+      and wanted == played.notes[index]
+      and verdict == played.verdicts[index]
+  }
+
   frame.put(1, 1, summary(played), plain)
   frame.put(1, chart_top, "{bow_length / 1000} m ┐", faint)
   for row in 1..chart_rows - 1 { frame.put(chart_left - 1, chart_top + row, "│", faint) }
@@ -81,7 +91,32 @@ fn draw_journey(edit frame: Frame, samples: [Sample], style_of: fn(Sample) -> St
 // The bow runs short only at an end, so those marks go just outside the chart, where nothing else
 // can cover them.
 fn draw_mishaps(edit frame: Frame, samples: [Sample]) {
+  // Every tick that ran short is marked, and every mark is for such a tick.
+  claim every tick, sample in samples {
+    if sample.is_short {
+      any Frame.put(_, column, row, mark, _) returned _ {
+        mark == "×" and is_mark_for(samples, tick, column, row)
+      }
+    }
+  }
+
+  claim before Frame.put(_, column, row, mark, _) {
+    if mark == "×" {
+      any tick in 0..samples.size {
+        samples[tick].is_short and is_mark_for(samples, tick, column, row)
+      }
+    }
+  }
+
   for tick, sample in samples {
+    invariant every done in 0..tick {
+      if samples[done].is_short {
+        any Frame.put(_, column, row, mark, _) returned _ {
+          mark == "×" and is_mark_for(samples, done, column, row)
+        }
+      }
+    }
+
     column = column_of(tick, samples.size)
     if sample.falls > 0 {
       frame.put(column, chart_top + depth_of(sample) / 4, "@", alarm)
@@ -92,6 +127,13 @@ fn draw_mishaps(edit frame: Frame, samples: [Sample]) {
       frame.put(column, row, "×", alarm)
     }
   }
+}
+
+// The cell is in that tick's column, and just outside the chart at the end where the bow was.
+spec fn is_mark_for(samples: [Sample], tick: Int, column: Int, row: Int) -> Bool {
+  0 <= tick < samples.size
+    and column == chart_left + tick * chart_columns / samples.size
+    and row == if samples[tick].position == 0 { chart_top + chart_rows } else { chart_top - 1 }
 }
 
 fn draw_legend(edit frame: Frame, row: Int) {
@@ -111,6 +153,8 @@ fn draw_span(edit frame: Frame, index: Size, wanted: Note, verdict: Verdict, tic
 }
 
 fn draw_entry(edit frame: Frame, index: Size, wanted: Note, verdict: Verdict, samples: [Sample]) {
+  claim (Frame.append(text: "ran short") called) == (verdict.fault == :ran_short)
+
   frame.put(
     1 + 39 * (index / list_rows),
     list_top + index % list_rows,

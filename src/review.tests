@@ -57,3 +57,54 @@ test "every note has a line, which says that it ran short exactly when it did" (
       == samples[wanted.start..wanted.end].any(tick => tick.is_short)
   }
 }
+
+test "one tick of running short is marked, wherever it comes" {
+  (tick, (position, row)) = (each(0..144), each((0, 11), (30_000, 2)))
+  var samples = List.filled(144, Sample {}), frame = Frame.new((80, 24))
+  samples[tick] = Sample { position, is_short: true }
+  draw_mishaps(edit frame, samples)
+  expect frame.text().lines()[row] == " ".repeat(7 + tick / 2) + "×"
+  expect frame.text().count("×") == 1
+}
+
+test "the finished review shows every mark and no other, and counts the notes that ran short" (
+  steps: List<(Call, u8)>,
+) {
+  var bowing = at_once(each([Call.reverse, :faster], [Call.faster, :faster, :faster, :faster]))
+  for (call, pause) in steps {
+    bowing.push(Cue { tick: bowing[bowing.size - 1].tick + pause, call })
+  }
+
+  samples = rehearse(notes, bowing).samples
+  var above = List.filled(80, " "), below = List.filled(80, " ")
+  for tick, sample in samples {
+    edit row = if sample.position == 0 { below } else { above }
+    if sample.is_short { row[7 + tick * 72 / 320] = "×" }
+  }
+
+  lines = review_of(notes, bowing)
+  expect lines[2] == above.join("").trim_end() and lines[11] == below.join("").trim_end()
+
+  short = notes.count(wanted => samples[wanted.start..wanted.end].any(tick => tick.is_short))
+  expect lines[1].contains(["No note ran short", "1 note ran short", "2 notes ran short"][short])
+}
+
+test "a note that's short only on its last tick is named, and the next one isn't" {
+  run = at_once([:faster, :faster, :faster])
+  first_short = rehearse(notes, run).samples.find_where(tick => tick.is_short) else panic("no end")
+  melody: Melody = [
+    Note { start: 20, end: first_short + 1, dynamic: :mf },
+    Note { start: 280, end: 320, dynamic: :p },
+  ]
+  turn = [Call.slower, :slower, :reverse].map(call => Cue { tick: 220, call })
+  lines = review_of(melody, run + turn)
+  expect lines[15..17] == ["  1 mf fair  ran short for 0.1 s", "  2 p  sweet"]
+  expect lines[12].trim() == "1".pad_end(40, '-') + " ".repeat(15) + "2".pad_end(8, '-')
+}
+
+test "running short between notes is on the chart, and in no note's line" {
+  melody: Melody = [Note { start: 100, end: 140, dynamic: :p }]
+  lines = review_of(melody, at_once([:reverse, :faster]) + [Cue { tick: 20, call: :reverse }])
+  expect lines[11].contains("×")
+  expect lines[1].contains("No note ran short") and lines[15] == "  1 p  sweet"
+}
