@@ -27,7 +27,17 @@ table thickness(dynamic: Dynamic) -> Int {
   :ff => 7
 }
 
+// A louder band is always thicker, so no two dynamics look alike.
+claim every softer: Dynamic, louder: Dynamic {
+  if Int(softer) < Int(louder) { 0 < thickness(softer) < thickness(louder) }
+}
+
 pub fn draw(edit frame: Frame, top: Int, shown: Performance) {
+  // Each column of the ribbon is drawn from a sample that was recorded in that column's time.
+  claim before draw_ribbon(_, column, _, _, drawn) {
+    any tick, sample in shown.samples { sample == drawn and column_of(tick, shown.now()) == column }
+  }
+
   bottom = top + band_rows
   for row in top + 1..=bottom { frame.put(now_column, row, "│", faint) }
   for index, wanted in shown.notes {
@@ -102,6 +112,23 @@ fn draw_note(edit frame: Frame, top: Int, wanted: Note, verdict: Verdict?, now: 
 }
 
 fn draw_ribbon(edit frame: Frame, column: Int, bottom: Int, middle: Int, sample: Sample) {
+  // A clean tone is drawn as the whole band of its own dynamic, and as nothing else.
+  claim if sample.tone is :clean(heard) and not sample.is_short {
+    every cell in band(bottom, middle, heard) { Frame.put(row: cell.0, text: cell.1) called }
+  }
+
+  claim before Frame.put(_, at_column, at_row, mark, _) {
+    at_column == column and match sample.tone {
+      _ if sample.is_short => mark == "×"
+      :silent => mark == "·"
+      :whistle => mark == "~"
+      :scrape => mark == "▚"
+      :clean(heard) => any cell in band(bottom, middle, heard) {
+        cell.0 == at_row and cell.1 == mark
+      }
+    }
+  }
+
   row = bottom - middle / 2
   style = tone_style(sample.tone)
   match sample.tone {
@@ -117,10 +144,19 @@ fn draw_ribbon(edit frame: Frame, column: Int, bottom: Int, middle: Int, sample:
 
 // Returns the rows that one column of a band covers, each with its block character.
 fn band(bottom: Int, middle: Int, dynamic: Dynamic) -> List<(Int, Text)> {
+  claim if middle >= lowest_middle {
+    result.sum(cell => if cell.1 == "█" { 2 } else { 1 }) == thickness(dynamic)
+  }
+
   low = middle - thickness(dynamic) / 2
   high = low + thickness(dynamic) - 1
   var cells = List<(Int, Text)>()
   for height in low / 2..=high / 2 {
+    invariant if middle >= lowest_middle {
+      cells.sum(cell => if cell.1 == "█" { 2 } else { 1 })
+        == (2 * height).clamp(low, high + 1) - low
+    }
+
     block = if 2 * height < low { "▀" } else if 2 * height + 1 > high { "▄" } else { "█" }
     cells.push((bottom - height, block))
   }

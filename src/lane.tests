@@ -1,3 +1,5 @@
+import extra/tui { Color }
+
 // Returns the lane partway through three notes, after these calls were made at the start.
 fn lane_after(calls: [Call], ticks: Int) -> List<Text> {
   var shown = Performance.new([
@@ -43,4 +45,43 @@ test "hints show which way each press and reverse goes" {
   var frame = Frame.new((80, 1))
   draw_hints(edit frame, 0, List.filled_by(6, i => Cue { tick: 10 * i + 10, call: calls[i] }), 0)
   expect frame.text().trim() == "┴ ↑ ● ○ ↓ ← →"
+}
+
+// Returns how many half rows of a column are filled, and the colors that they're filled with.
+fn band_in(frame: Frame, column: Int) -> (Int, List<Color>) {
+  var halves = 0, colors = List<Color>()
+  for runs in frame.runs() {
+    cells = runs.flat_map(run => run.text.char_list().map(glyph => (glyph, run.style.color)))
+    (glyph, color) = cells.get(column) else continue
+    if glyph is '█' | '▀' | '▄' {
+      halves += if glyph == '█' { 2 } else { 1 }
+      colors.push_unique(color)
+    }
+  }
+
+  (halves, colors)
+}
+
+test "the ribbon has the thickness and the color of what's played, whatever the note asks for" {
+  (pace, is_pressing, heard, halves) = each(
+    (1, false, Dynamic.p, 1),
+    (2, false, Dynamic.mp, 2),
+    (3, false, Dynamic.mf, 3),
+    (2, true, Dynamic.mf, 3),
+    (3, true, Dynamic.f, 5),
+    (4, true, Dynamic.ff, 7),
+  )
+  wanted = Note { start: 20, end: 200, dynamic: each(Dynamic.all), pitch: each(0..=7) }
+  var shown = Performance.new([wanted]), frame = Frame.new((80, 8))
+  for _ in 0..pace { shown.call(:faster) }
+  if is_pressing { shown.call(:press) }
+  for _ in 0..100 { shown.step() }
+
+  draw(edit frame, 0, shown)
+  for column in 10..20 {
+    expect band_in(frame, column) == (halves, [dynamic_color(heard)])
+  }
+
+  // Where the note is still to come, it's as thick as the ribbon only if that's played right.
+  expect (band_in(frame, 25) == band_in(frame, 19)) == (heard == wanted.dynamic)
 }

@@ -84,6 +84,24 @@ test "the chart shows the order at once, and the gauges show what the bow really
   for text in ["tone mf", "26 m →", "lasts 12.9 s"] { expect player.screen().contains(text) }
 }
 
+test "the tone gauge names what each order comes to" {
+  (keys, name) = each(
+    ("", "silent"),
+    ("f", "p"),
+    ("ff", "mp"),
+    ("fff", "mf"),
+    ("ffff", "whistle"),
+    ("f ", "scrape"),
+    ("ff ", "mf"),
+    ("fff ", "f"),
+    ("ffff ", "ff"),
+  )
+  var player = Player.new()
+  player.press(keys, ticks: 40)
+  expect player.screen().lines()[19].cut_text("tone ").1 == name
+  expect player.screen().contains("[{name}]")
+}
+
 test "the tone gauge compares the tone with the note that's sounding" {
   var player = Player.new()
   first = player.state.tune.notes[0]
