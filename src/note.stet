@@ -31,6 +31,32 @@ pub table Fault | description: Str {
 // `fault` is the main thing that kept the note from being sweet.
 pub data Verdict { grade: Grade, fault: Fault? }
 
+// What a tick is worth, in halves.
+pub spec fn worth(wanted: Dynamic, heard: Tone) -> Int {
+  :clean(played) = heard else return 0
+  if played == wanted { return 2 }
+  if (Int(played) - Int(wanted)).abs() == 1 { 1 } else { 0 }
+}
+
+// What the ticks from `first` up to `end` are worth, which is nothing if the tone breaks in them.
+pub spec fn stretch_worth(wanted: Dynamic, samples: [Sample], first: Int, end: Int) -> Int {
+  if 0 <= first <= end <= samples.size
+      and every tick in first..end { samples[tick].tone is :clean(_) } {
+    samples[first..end].sum(sample => worth(wanted, sample.tone))
+  } else {
+    0
+  }
+}
+
+// Some unbroken stretch of clean tone is worth that percentage of the whole note.
+pub spec fn is_held(wanted: Dynamic, samples: [Sample], percent: Int) -> Bool {
+  any first in 0..=samples.size {
+    any end in 0..=samples.size {
+      50 * stretch_worth(wanted, samples, first, end) >= percent * samples.size
+    }
+  }
+}
+
 // Grades a note from the samples of its ticks.
 pub fn judge(wanted: Dynamic, samples: [Sample]) -> Verdict {
   require not samples.is_empty()
@@ -40,6 +66,12 @@ pub fn judge(wanted: Dynamic, samples: [Sample]) -> Verdict {
   claim if samples.all(sample => sample.tone == :clean(wanted) and not sample.is_short) {
     result == Verdict { grade: :sweet, fault: none }
   }
+
+  // These say exactly what earns each grade.
+  claim (result.grade is :sweet)
+    == (is_held(wanted, samples, 85) and samples.all(sample => not sample.is_short))
+  claim (result.grade is :sweet | :fair) == is_held(wanted, samples, 60)
+  claim (result.grade is not :lost) == is_held(wanted, samples, 30)
 
   grade = grade_of(100 * best_stroke(wanted, samples) / (full_credit * samples.size))
   if samples.any(sample => sample.is_short) {
@@ -65,9 +97,37 @@ fn best_stroke(wanted: Dynamic, samples: [Sample]) -> Int {
     result == full_credit * samples.size
   }
 
+  claim every first in 0..=samples.size {
+    every end in 0..=samples.size { stretch_worth(wanted, samples, first, end) <= result }
+  }
+
+  claim any first in 0..=samples.size {
+    any end in 0..=samples.size { stretch_worth(wanted, samples, first, end) == result }
+  }
+
   var best = 0, current = 0
-  for sample in samples {
+  spec var current_first = 0
+  spec var best_first = 0
+  spec var best_end = 0
+  for tick, sample in samples {
+    invariant 0 <= current_first <= tick
+      and 0 <= best_first <= best_end <= tick
+      and 0 <= current <= best
+    invariant every earlier in current_first..tick { samples[earlier].tone is :clean(_) }
+    invariant current == stretch_worth(wanted, samples, current_first, tick)
+    invariant best == stretch_worth(wanted, samples, best_first, best_end)
+    invariant every first in 0..=samples.size {
+      stretch_worth(wanted, samples, first, tick) <= current
+    }
+
+    invariant every first in 0..=samples.size {
+      every end in 0..=tick { stretch_worth(wanted, samples, first, end) <= best }
+    }
+
     current = if sample.tone is :clean(played) { current + credit(wanted, played) } else { 0 }
+    spec current_first = if sample.tone is :clean(_) { current_first } else { tick + 1 }
+    spec best_first = if current > best { current_first } else { best_first }
+    spec best_end = if current > best { tick + 1 } else { best_end }
     best = max(best, current)
   }
 
