@@ -1,4 +1,5 @@
 // The state of a sitting, and what the player can do to it. It knows nothing about the screen.
+import ./fiddle { Fiddle }
 import ./level { Level }
 import ./order { Call }
 import ./performance { Performance }
@@ -20,6 +21,12 @@ pub type Game {
   // There's no review until every note has been graded.
   claim if @stage is :review { @performance.verdicts.size == @performance.notes.size }
 
+  // A review is of the player's own playing.
+  claim if @stage is :review { not @is_watching }
+
+  // The notes that are played are those of the tune, which is known to be playable.
+  claim if @stage is not :title { @performance.notes == @tune.notes }
+
 pub fn Game.new(seed: Seed) -> Game {
   first = Tune.compose(:barn, seed)
   Game { tune: first, performance: Performance.new(first.notes) }
@@ -35,6 +42,7 @@ pub fn Game.change_level(edit self, steps: Int) {
 fn Game.choose_tune(edit self, chosen: Level, seed: Seed) {
   if chosen != @tune.level { @shows_hints = chosen is :barn | :market }
   @tune = Tune.compose(chosen, seed)
+  @stage = :title
 }
 
 pub fn Game.toggle_hints(edit self) { @shows_hints = not @shows_hints }
@@ -51,6 +59,11 @@ pub fn Game.resume(edit self) {
 
 // Plays the current tune from its beginning.
 pub fn Game.start(edit self) {
+  claim @stage is :playing and @tune == old @tune
+
+  // The fiddle is as fresh as the one on which the tune was checked.
+  claim @performance.samples.is_empty() and @performance.fiddle == Fiddle.new()
+
   @performance = Performance.new(@tune.notes)
   @stage = :playing
   @is_watching = false
@@ -62,10 +75,25 @@ pub fn Game.watch(edit self) {
 }
 
 pub fn Game.call(edit self, call: Call) {
+  claim @performance.samples == old @performance.samples
+  claim if old @stage is :playing and not old @is_watching {
+    @performance.fiddle == (old @performance.fiddle).after_call(call)
+  } else {
+    @performance == old @performance
+  }
+
   if @stage is :playing and not @is_watching { @performance.call(call) }
 }
 
 pub fn Game.tick(edit self) {
+  claim if old @stage is not :playing { self == old self }
+  claim if old @stage is :playing and not old @is_watching {
+    @performance.fiddle == (old @performance.fiddle).after_step().0
+      and @performance.samples
+        == old @performance.samples + [(old @performance.fiddle).after_step().1]
+      and (@stage is :review) == @performance.is_over()
+  }
+
   if @stage is not :playing { return }
   if @is_watching { @performance.follow(@tune.bowing) } else { @performance.step() }
 
@@ -76,17 +104,18 @@ pub fn Game.tick(edit self) {
 }
 
 pub fn Game.next_level(self) -> Level {
+  claim Int(result)
+    == Int(@tune.level)
+      + if @performance.score() >= 60 and @tune.level is not :royal { 1 } else { 0 }
+
   if @performance.score() < passing_score { return @tune.level }
   Level.all.get(Int(@tune.level) + 1) else @tune.level
 }
 
 pub fn Game.start_next_tune(edit self) {
+  claim @stage is :playing and @tune.level == (old self).next_level()
+  claim @tune.seed == if old @tune.seed == 999_999 { 0 } else { old @tune.seed + 1 }
+
   @choose_tune(@next_level(), (@tune.seed + 1) % seed_count)
   @start()
-}
-
-test "the last seed is followed by the first" {
-  var state = Game.new(999_999)
-  state.start_next_tune()
-  expect state.tune.seed == 0
 }

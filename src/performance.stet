@@ -147,8 +147,22 @@ pub fn Performance.follow(edit self, bowing: [Cue]) {
   @step()
 }
 
+pub spec fn points_for(grade: Grade) -> Int {
+  match grade {
+    :sweet => 3
+    :fair => 2
+    :rough => 1
+    :lost => 0
+  }
+}
+
 // The points so far, as a percentage of those for the whole tune.
 pub fn Performance.score(self) -> Int {
+  claim result == 100 * @verdicts.sum(verdict => points_for(verdict.grade)) / (3 * @notes.size)
+  claim 0 <= result <= 100
+  claim (result == 100)
+    == (@verdicts.size == @notes.size and @verdicts.all(verdict => verdict.grade is :sweet))
+
   100 * @verdicts.sum(verdict => verdict.grade.points) / (Grade.sweet.points * @notes.size)
 }
 
