@@ -122,3 +122,13 @@ test "each fall is counted once, and lies still and weightless for 3 to 5 second
   expect ticks_down.any(ticks => ticks > 0)
   expect ticks_down.all(ticks => ticks == 0 or 60 <= ticks <= 100)
 }
+
+test "only a reversal overtakes a call that's on its way down the line" {
+  var crew = settled_at(1)
+  crew.call(:faster)
+  _ = crew.wait(1)
+  crew.call(:slower)
+  crew.call(:press)
+  _ = crew.wait(10)
+  expect lineup[9] == :elder and crew.villagers[9].velocity == 64
+}

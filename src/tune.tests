@@ -68,3 +68,34 @@ test "a bowing that's only a little late isn't flawless, and one that's on time 
   expect rehearse(soft_note, late).verdicts[0].grade == :fair
   expect not is_flawless(soft_note, late) and is_flawless(soft_note, cues([(280, :faster)]))
 }
+
+// Tune.compose tries until a draft fits, so this says what's wrong where other tests would hang.
+test "at every level, a good share of the drafts are playable" {
+  level = each(Level.all)
+  var rng = random.new(1), playable = 0
+  for _ in 0..20 {
+    draft = composer.draft_tune(level, edit rng) else continue
+    expect is_flawless(draft.notes, draft.bowing)
+    playable += 1
+  }
+
+  expect playable >= 5
+}
+
+test "a bowing ends every note with the level's spare hair in hand" (level: Level, seed: Seed) {
+  composed = Tune.compose(level, seed)
+  samples = composed.played_by(composed.bowing).samples
+  for each_note in composed.notes {
+    (first, last) = (samples[each_note.start].position, samples[each_note.end - 1].position)
+    expect (if last > first { 30_000 - last } else { last }) >= level.spare_hair
+  }
+}
+
+test "the hair on a note's label is what the bowing really uses" (level: Level, seed: Seed) {
+  composed = Tune.compose(level, seed)
+  samples = composed.played_by(composed.bowing).samples
+  for each_note in composed.notes {
+    used = (samples[each_note.end - 1].position - samples[each_note.start - 1].position).abs()
+    expect hair_needed(each_note).any(labeled => (labeled - used).abs() < 250)
+  }
+}
