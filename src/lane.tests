@@ -85,3 +85,7 @@ test "the ribbon has the thickness and the color of what's played, whatever the 
   // Where the note is still to come, it's as thick as the ribbon only if that's played right.
   expect (band_in(frame, 25) == band_in(frame, 19)) == (heard == wanted.dynamic)
 }
+
+test "each note that has gone by is labeled with its own grade" {
+  expect lane_after([:faster, :faster], 120)[0].words().list()[..2] == ["sweet", "rough"]
+}

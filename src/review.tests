@@ -108,3 +108,11 @@ test "running short between notes is on the chart, and in no note's line" {
   expect lines[11].contains("×")
   expect lines[1].contains("No note ran short") and lines[15] == "  1 p  sweet"
 }
+
+test "the chart climbs with the bow, over the old fiddler's line" {
+  lines = review_of(notes, at_once([:faster, :faster, :faster]))
+  expect lines[3].starts_with(" 30 m ┐") and lines[3].ends_with("⠉".repeat(25))
+
+  // The model in these tests never moves.
+  expect lines[10].starts_with("  0 m ┘") and lines[10].ends_with("⣀".repeat(60))
+}

@@ -19,10 +19,12 @@ fn Player.new() -> Player {
   player
 }
 
-fn Player.screen(edit self) -> Text {
+fn Player.frame(edit self) -> Frame {
   edit state = @state
-  @session.render((edit provider) => with ui.View = edit provider { show(edit state) }).text()
+  @session.render((edit provider) => with ui.View = edit provider { show(edit state) })
 }
+
+fn Player.screen(edit self) -> Text { @frame().text() }
 
 // Types the keys, and then waits for that many ticks.
 fn Player.press(edit self, keys: Str, ticks: Int = 0) {
@@ -235,4 +237,85 @@ test "a player who has seen enough starts the tune afresh" {
   player.press("w", ticks: 100)
   player.press("\rf", ticks: 100)
   expect player.state.performance.now() == 100 and player.order() == Order { pace: 1 }
+}
+
+test "the old fiddler's calls are shown, each at the line as it's made, even with hints off" {
+  var player = Player.at_title()
+  player.press(down.repeat(2) + "w")
+  first = player.state.tune.bowing[0]
+  player.press("", ticks: first.tick)
+  expect not player.state.shows_hints and first.call == :faster
+  expect player.screen().lines()[9].char_list().find('↑') == 20
+}
+
+test "a player who has switched the hints off doesn't get them back at the same level" {
+  var player = Player.new()
+  player.press("h")
+  player.wait_for_end()
+  player.press("\r")
+  expect player.screen().contains("Barn practice #2") and not player.state.shows_hints
+}
+
+test "a pause and a review both lead to the same tune afresh, or to the menu" {
+  var player = Player.new()
+  player.press("f", ticks: 10)
+  if each(true, false) { player.press("p") } else { player.wait_for_end() }
+
+  (key, text) = each(("a", "Barn practice #1"), ("m", ">  Barn practice"))
+  player.press(key)
+  expect player.screen().contains(text)
+  if key == "a" {
+    expect player.state.performance.now() == 0 and player.order() == Order {}
+  }
+}
+
+test "the review charts the old fiddler's journey, even if the player never moved" {
+  var player = Player.new()
+  player.wait_for_end()
+  for line in player.screen().lines()[5..11] {
+    expect line.char_list().any(glyph => glyph is '⠁'..='⣿')
+  }
+}
+
+test "a terminal that can't keep up slows the tune down, and skips nothing" {
+  var player = Player.new()
+  for frames in 1..=3 {
+    player.session.advance(1s)
+    _ = player.screen()
+    expect player.state.performance.now() == frames
+  }
+}
+
+test "the hair gauge counts toward the end that was called" {
+  var player = Player.new()
+  player.press("f", ticks: 107)
+  expect player.screen().contains(" 25 m →")
+  player.press("r")
+  expect player.screen().contains(" 5 m ←")
+}
+
+test "the chart lights just the orders that play the coming note" {
+  var player = Player.new()
+  expect player.state.tune.notes[0].dynamic == :mp
+
+  lit = player.frame().runs()[19..22].flat_map(runs => runs.filter(run => run.style.reverse))
+  expect lit.map(run => Text(run.text.trim())) == ["mp"]
+}
+
+test "the picture shows who's pressing and who's straggling, and not what was called" {
+  var player = Player.new()
+  player.press("f", ticks: 40)
+  player.press(" r", ticks: 7)
+
+  // Only the seven children and the nine herders have had time to lean and to turn.
+  expect player.screen().lines()[15].count("●") == 16
+  yellow = player.frame().runs()[15].filter(run => run.style.color == :yellow)
+  expect yellow.sum(run => run.text.char_count()) == 24
+}
+
+test "the string takes the color of the tone" {
+  (keys, color) = each(("ff", paint.dynamic_color(:mp)), ("f ", paint.alarm.color))
+  var player = Player.new()
+  player.press(keys, ticks: 40)
+  expect player.frame().runs()[14].first_where(run => run.text == "╬")?.style.color == color
 }
