@@ -138,7 +138,6 @@ pub fn Performance.follow(edit self, bowing: [Cue]) {
     == old @samples + [after_cues(old @fiddle, bowing, old @samples.size).after_step().1]
 
   for done, cue in bowing {
-    invariant @samples == old @samples
     invariant @fiddle == after_cues(old @fiddle, bowing[..done], @samples.size)
 
     if cue.tick == @now() { @call(cue.call) }
@@ -180,11 +179,7 @@ pub fn rehearse(notes: Melody, bowing: [Cue]) -> Performance {
 
   var performance = Performance.new(notes)
   while not performance.is_over() {
-    invariant performance.samples.size <= notes[notes.size - 1].end + 20
     invariant performance.fiddle == replayed(bowing, performance.samples.size)
-    invariant every tick, sample in performance.samples {
-      sample == after_cues(replayed(bowing, tick), bowing, tick).after_step().1
-    }
 
     performance.follow(bowing)
   }

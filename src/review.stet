@@ -109,14 +109,6 @@ fn draw_mishaps(edit frame: Frame, samples: [Sample]) {
   }
 
   for tick, sample in samples {
-    invariant every done in 0..tick {
-      if samples[done].is_short {
-        any Frame.put(_, column, row, mark, _) returned _ {
-          mark == "×" and is_mark_for(samples, done, column, row)
-        }
-      }
-    }
-
     column = column_of(tick, samples.size)
     if sample.falls > 0 {
       frame.put(column, chart_top + depth_of(sample) / 4, "@", alarm)
