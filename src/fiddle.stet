@@ -1,6 +1,6 @@
 // The crew hauling the bow across the string, one tick at a time.
 import ./bow { Bow, bow_length }
-import ./crew { Crew }
+import ./crew { Crew, crew_size }
 import ./order { Call }
 import ./tone { Speed, Tone, tone_of }
 
@@ -51,8 +51,13 @@ pub fn Fiddle.step(edit self) -> Sample {
   claim @bow.position
     == (old @bow.position + (old @crew).after_step().0.pull()).clamp(0, bow_length)
 
-  // The sample counts the crew's falls.
+  // The sample counts the crew's falls, and the end of the bow knocks nobody over.
   claim result.falls == (old @crew).after_step().1
+  claim if result.falls == 0 {
+    every place in 0..crew_size {
+      @crew.villagers[place].ticks_down <= old @crew.villagers[place].ticks_down
+    }
+  }
 
   // Nobody falls in a steady crew, and the end of the bow doesn't unsteady it.
   claim if (old @crew).is_steady() { result.falls == 0 and @crew.is_steady() }

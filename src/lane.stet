@@ -38,6 +38,13 @@ pub fn draw(edit frame: Frame, top: Int, shown: Performance) {
     any tick, sample in shown.samples { sample == drawn and column_of(tick, shown.now()) == column }
   }
 
+  // No column is left out, and no band is so low that it loses some of its thickness.
+  claim every past in 0..now_column {
+    if past >= column_of(0, shown.now()) { draw_ribbon(column: past) called }
+  }
+
+  claim before draw_ribbon(_, _, _, middle, _) { middle >= lowest_middle }
+
   bottom = top + band_rows
   for row in top + 1..=bottom { frame.put(now_column, row, "│", faint) }
   for index, wanted in shown.notes {
