@@ -46,13 +46,18 @@ Notes approach the line from the right, and a thicker note is louder. Each is la
 The villagers take up to half a second to hear you, so call early, and get them down to a stroll before you reverse. After the tune, the review charts the bow's journey, with `×` where it ran short and `@` at each pileup.
 
 ## What's proved
-- The bow never travels beyond either end. It keeps up with the crew unless it's at an end.
-- The tone comes from how far the bow really moved and from the crew's weight on it. A still bow is silent, full weight scrapes at a stroll, and more speed or weight never makes a clean tone softer. Adding up the crew's weight and speed is only tested.
-- A note is graded exactly when it ends, from its own ticks, and its grade never changes. A note that's held right throughout is sweet, and one with no clean tone is lost. The grades in between are only tested.
-- A note's verdict is "ran short" exactly when the bow ran short during it. Drawing that in the review is only tested.
-- A collision needs someone who's going the wrong way faster than a stroll. That this takes a sudden reversal is only tested.
+- **The bow** never travels beyond either end. It goes at the crew's average speed, and runs short exactly when that would take it past an end.
+- **The tone** comes from how far the bow really moved and from the crew's total weight on it, and that tone is the one that's recorded and graded. Making a call moves nobody by itself. A still bow is silent, full weight scrapes at a stroll, and more speed or weight never makes a clean tone softer. The exact boundaries between tones, and how quickly each villager responds, are only tested.
+- **Grades.** A note is graded exactly when it ends, from its own ticks, and its grade never changes. Each grade takes just the share of the note that NOTES.md gives, and so a note that's held right throughout is sweet, and one with no clean tone is lost. A verdict is "ran short" exactly when the bow ran short during that note. Which other fault is named is only tested.
+- **Falls.** Nobody falls before the first reversal. After a reversal that's called when nobody is going faster than a stroll, nobody falls until the next one, whatever else is called before or after. The exception is a crew that's still shoving against the bow's end, under an order that's faster than a stroll. That a sudden reversal does cause a pileup, and how long people stay down, are only tested.
+- **The review** draws a `×` on its chart for every tick that ran short, and for no other. Every note gets an entry, which says "ran short" exactly when its verdict does.
+- **The ribbon** draws each column from a tone that was recorded in that column's quarter of a second. Each kind of trouble has its own mark, and a louder tone is always thicker.
+- **The score** follows from the grades, and is 100 only if every note is sweet. A score of 60 or more makes the next tune one level harder, up to the last, and a lower one doesn't. Watching earns no review.
+
+The proofs about the review and the ribbon stop at what they ask to have drawn. That it ends up on the screen, in the right place and with nothing over it, is only tested. So are the ribbon's colors, and the review's count of the notes that ran short.
 
 ## What's checked as it runs
-Before any tune is offered, a fresh crew plays its bowing through, and has to get every note sweet with no pileup and no running short. It's proved that no tune skips this check. That the composer always finds such a tune, and that a player who's a tenth of a second out can still play it, are only tested.
+Before any tune is offered, a fresh crew plays its bowing through, and has to get every note sweet with no pileup and no running short. It's proved that no tune skips this check, that the check asks for all three, and that you then get the same notes and the same fresh fiddle. That the composer always finds such a tune, and that a player who's a tenth of a second out can still play it, are only tested.
 
-The screens, the keys, the score and the levels are only tested.
+## What's only tested
+Besides what's named above: what each key and call asks for, the clock, the hints, the gauges, the picture of the crew, and the other screens.

@@ -106,6 +106,8 @@ fn best_stroke(wanted: Dynamic, samples: [Sample]) -> Int {
   }
 
   var best = 0, current = 0
+
+  // The proof keeps track of which ticks those two stretches cover.
   spec var current_first = 0
   spec var best_first = 0
   spec var best_end = 0
