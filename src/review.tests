@@ -116,3 +116,24 @@ test "the chart climbs with the bow, over the old fiddler's line" {
   // The model in these tests never moves.
   expect lines[10].starts_with("  0 m ┘") and lines[10].ends_with("⣀".repeat(60))
 }
+
+// The notes' numbers, as they read under the chart.
+fn numbers_in(lines: [Text]) -> Text { lines[12].replace("-", " ").words().list().join(" ") }
+
+test "a sweet note has no × over it, though the bow ran short just before it" {
+  composed = Tune.compose(:royal, 0)
+  var bowing = copy composed.bowing
+  expect bowing[9].call == :reverse
+  bowing[9].tick += 20
+
+  lines = review_of(composed.notes, bowing)
+  expect lines[1].contains("No note ran short") and lines[20].starts_with("  6 mf sweet")
+  column = lines[12].find('6') else panic("note 6 has no number")
+  expect lines[2].contains("×") and lines[2].char_list()[column] == ' '
+}
+
+test "short notes that are close together keep their own numbers" {
+  composed = Tune.compose(:royal, each(1, 4))
+  expect numbers_in(review_of(composed.notes, composed.bowing))
+    == "1 2 3 4 5 6 7 8 9 10 11 12 13 14 15"
+}
