@@ -1,3 +1,4 @@
+import random
 import ./level { Level }
 import ./order { Call }
 import ./performance { Cue, Melody, rehearse }
@@ -136,4 +137,42 @@ test "short notes that are close together keep their own numbers" {
   composed = Tune.compose(:royal, each(1, 4))
   expect numbers_in(review_of(composed.notes, composed.bowing))
     == "1 2 3 4 5 6 7 8 9 10 11 12 13 14 15"
+}
+
+// Reads the columns of each number and its dashes, and returns where those begin and end.
+fn note_edges_in(lines: [Text]) -> List<Int> {
+  row = lines[12] + " "
+  var edges = List<Int>()
+  for column in 1..row.size {
+    starts = row[column].is_digit() and not row[column - 1].is_digit()
+    if row[column - 1] != ' ' and (starts or row[column] == ' ') { edges.push(column) }
+    if starts { edges.push(column) }
+  }
+
+  edges
+}
+
+test "every note of a tune has its own number under the chart" (seed: Seed) {
+  composed = Tune.compose(each(Level.all), seed)
+  expect numbers_in(review_of(composed.notes, composed.bowing))
+    == List.filled_by(composed.notes.size, index => "{index + 1}").join(" ")
+}
+
+test "there's a × over a note, or between two, exactly when the bow ran short then" (seed: Seed) {
+  composed = Tune.compose(each(Level.all), seed)
+  var rng = random.new(seed)
+  bowing = composed.bowing.map(cue => Cue { ..cue, tick: cue.tick + rng.below(40) })
+
+  samples = rehearse(composed.notes, bowing).samples
+  lines = review_of(composed.notes, bowing)
+  ticks = [0] + composed.notes.flat_map(wanted => [Int(wanted.start), wanted.end]) + [samples.size]
+  columns = [0] + note_edges_in(lines) + [80]
+  expect columns.size == ticks.size
+
+  for i in 1..ticks.size {
+    for (row, position) in [(2, 30_000), (11, 0)] {
+      expect lines[row].pad_end(80).char_list()[columns[i - 1]..columns[i]].has('×')
+        == samples[ticks[i - 1]..ticks[i]].any(tick => tick.is_short and tick.position == position)
+    }
+  }
 }
