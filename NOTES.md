@@ -18,6 +18,7 @@
 - Sweet, fair and rough earn 3, 2 and 1 points, and the score is the percentage of the tune's points. A score of 60 makes the next tune one level harder. Any level can also be chosen from the menu.
 - The next tune has the next seed, and 999999 is followed by 0.
 - The bow runs short when the crew pulls against its end. Resting there doesn't count. Running short between notes is marked on the review's chart, but costs no note anything.
+- The review's chart bends time a little, so that every note and every gap has columns of its own.
 - Someone who falls is down for 3 to 5 seconds, and the bow is slower and lighter without them. A pileup costs nothing else.
 - The end of the bow stops the crew, but they keep shoving, so reversing there without slowing down can still cause a pileup.
 - Reversing from a stroll overtakes any call to hurry that's still on its way down the line, so nobody speeds up the old way.

@@ -5,9 +5,9 @@ import ./fiddle { Sample }
 import ./note { Note, Verdict }
 import ./paint { alarm, dynamic_color, faint, grade_style, plain, seconds, strong, tone_style }
 import ./performance { Performance }
+import ./timeline { Span, Timeline }
 
 const chart_left = 7
-const chart_columns = 72
 const chart_top = 3
 const chart_rows = 8
 const list_top = 15
@@ -21,7 +21,7 @@ const blank_braille: u32 = 0x2800
 pub fn draw(edit frame: Frame, played: Performance, model: Performance) {
   // What's marked and listed is the player's performance, and each note has its own verdict.
   claim draw_mishaps(samples: played.samples) called
-  claim before draw_mishaps(_, samples) { samples == played.samples }
+  claim before draw_mishaps(_, _, samples) { samples == played.samples }
   claim every graded in 0..played.verdicts.size { draw_entry(index: graded) called }
   claim before draw_entry(_, index, wanted, verdict, _) {
     index < played.verdicts.size
@@ -29,22 +29,30 @@ pub fn draw(edit frame: Frame, played: Performance, model: Performance) {
       and verdict == played.verdicts[index]
   }
 
+  // The marks and the notes' numbers go on the same axis, which is made from these notes.
+  claim before draw_mishaps(_, used, _) { used == Timeline.new(played.notes, played.duration()) }
+  claim every graded in 0..played.verdicts.size { draw_span(index: graded) called }
+  claim before draw_span(_, index, span, _) {
+    Timeline.new(played.notes, played.duration()).spans.get(index) == span
+  }
+
+  axis = Timeline.new(played.notes, played.duration())
   frame.put(1, 1, summary(played), plain)
   frame.put(1, chart_top, "{bow_length / 1000} m ┐", faint)
   for row in 1..chart_rows - 1 { frame.put(chart_left - 1, chart_top + row, "│", faint) }
   frame.put(2, chart_top + chart_rows - 1, "0 m ┘", faint)
 
-  draw_journey(edit frame, model.samples, _ => faint)
-  draw_journey(edit frame, played.samples, sample => Style {
+  draw_journey(edit frame, axis, model.samples, _ => faint)
+  draw_journey(edit frame, axis, played.samples, sample => Style {
     ..tone_style(sample.tone),
     bold: true,
     dim: false,
   })
 
-  draw_mishaps(edit frame, played.samples)
+  draw_mishaps(edit frame, axis, played.samples)
   draw_legend(edit frame, chart_top + chart_rows + 2)
   for index, verdict in played.verdicts {
-    draw_span(edit frame, index, played.notes[index], verdict, played.samples.size)
+    draw_span(edit frame, index, axis.spans[index], verdict)
     draw_entry(edit frame, index, played.notes[index], verdict, played.samples)
   }
 }
@@ -69,18 +77,21 @@ table reception(score: Int) -> Str {
   else    => "The cows have left."
 }
 
-fn column_of(tick: Int, ticks: Int) -> Int { chart_left + tick * chart_columns / ticks }
-
 // The dots down from the top of the chart.
 fn depth_of(sample: Sample) -> Int {
   (bow_length - sample.position) * (4 * chart_rows - 1) / bow_length
 }
 
 // Draws the bow's position against time.
-fn draw_journey(edit frame: Frame, samples: [Sample], style_of: fn(Sample) -> Style) {
+fn draw_journey(
+  edit frame: Frame,
+  axis: Timeline,
+  samples: [Sample],
+  style_of: fn(Sample) -> Style,
+) {
   var cells = Map<(Int, Int), u32>()
   for tick, sample in samples {
-    (x, y) = (tick * 2 * chart_columns / samples.size, depth_of(sample))
+    (x, y) = (axis.half_column_of(tick), depth_of(sample))
     edit dots = cells.get_or_insert((x / 2, y / 4), blank_braille)
     dots |= dot_bits[y % 4][x % 2]
     glyph = Char.of(dots) else panic("every braille pattern is a character")
@@ -90,12 +101,14 @@ fn draw_journey(edit frame: Frame, samples: [Sample], style_of: fn(Sample) -> St
 
 // The bow runs short only at an end, so those marks go just outside the chart, where nothing else
 // can cover them.
-fn draw_mishaps(edit frame: Frame, samples: [Sample]) {
+fn draw_mishaps(edit frame: Frame, axis: Timeline, samples: [Sample]) {
+  require samples.size <= axis.ticks
+
   // Every tick that ran short is marked, and every mark is for such a tick.
   claim every tick, sample in samples {
     if sample.is_short {
       any Frame.put(_, column, row, mark, _) returned _ {
-        mark == "×" and is_mark_for(samples, tick, column, row)
+        mark == "×" and is_mark_for(axis, samples, tick, column, row)
       }
     }
   }
@@ -103,13 +116,13 @@ fn draw_mishaps(edit frame: Frame, samples: [Sample]) {
   claim before Frame.put(_, column, row, mark, _) {
     if mark == "×" {
       any tick in 0..samples.size {
-        samples[tick].is_short and is_mark_for(samples, tick, column, row)
+        samples[tick].is_short and is_mark_for(axis, samples, tick, column, row)
       }
     }
   }
 
   for tick, sample in samples {
-    column = column_of(tick, samples.size)
+    column = chart_left + axis.column_of(tick)
     if sample.falls > 0 {
       frame.put(column, chart_top + depth_of(sample) / 4, "@", alarm)
     }
@@ -122,9 +135,9 @@ fn draw_mishaps(edit frame: Frame, samples: [Sample]) {
 }
 
 // The cell is in that tick's column, and just outside the chart at the end where the bow was.
-spec fn is_mark_for(samples: [Sample], tick: Int, column: Int, row: Int) -> Bool {
-  0 <= tick < samples.size
-    and column == chart_left + tick * chart_columns / samples.size
+spec fn is_mark_for(axis: Timeline, samples: [Sample], tick: Int, column: Int, row: Int) -> Bool {
+  0 <= tick < samples.size <= axis.ticks
+    and column == chart_left + axis.column_of(tick)
     and row == if samples[tick].position == 0 { chart_top + chart_rows } else { chart_top - 1 }
 }
 
@@ -138,10 +151,9 @@ fn draw_legend(edit frame: Frame, row: Int) {
 }
 
 // Shows when the note was, under the chart.
-fn draw_span(edit frame: Frame, index: Size, wanted: Note, verdict: Verdict, ticks: Int) {
-  (first, end) = (column_of(wanted.start, ticks), column_of(wanted.end, ticks))
-  label = "{index + 1}".pad_end(end - first, '-')
-  frame.put(first, chart_top + chart_rows + 1, label, grade_style(verdict.grade))
+fn draw_span(edit frame: Frame, index: Size, span: Span, verdict: Verdict) {
+  label = "{index + 1}".pad_end(span.right - span.left, '-')
+  frame.put(chart_left + span.left, chart_top + chart_rows + 1, label, grade_style(verdict.grade))
 }
 
 fn draw_entry(edit frame: Frame, index: Size, wanted: Note, verdict: Verdict, samples: [Sample]) {

@@ -20,7 +20,7 @@ fn review_of(melody: Melody, bowing: [Cue]) -> List<Text> {
 test "the review marks where the bow ran short, on the chart and in the list" {
   lines = review_of(notes, at_once([:faster, :faster, :faster]))
   expect lines[1] == " Feet are tapping. 1 note ran short, and nobody fell."
-  expect lines[2] == " ".repeat(54) + "×".repeat(25)
+  expect lines[2] == " ".repeat(53) + "×".repeat(26)
   expect lines[15..17] == ["  1 mf sweet", "  2 mf rough ran short for 4.6 s"]
 }
 
@@ -63,9 +63,18 @@ test "one tick of running short is marked, wherever it comes" {
   (tick, (position, row)) = (each(0..144), each((0, 11), (30_000, 2)))
   var samples = List.filled(144, Sample {}), frame = Frame.new((80, 24))
   samples[tick] = Sample { position, is_short: true }
-  draw_mishaps(edit frame, samples)
+  draw_mishaps(edit frame, Timeline.new([Note { start: 20, end: 120, dynamic: :p }], 144), samples)
   expect frame.text().lines()[row] == " ".repeat(7 + tick / 2) + "×"
   expect frame.text().count("×") == 1
+}
+
+// Where the chart puts each tick of `notes`, which cover the columns from 4 to 36 and from 36
+// to 67.
+table column_for(tick: Int) -> Int {
+  0..=19    => tick * 4 / 20
+  20..=159  => 4 + (tick - 20) * 32 / 140
+  160..=299 => 36 + (tick - 160) * 31 / 140
+  else      => 67 + (tick - 300) * 5 / 20
 }
 
 test "the finished review shows every mark and no other, and counts the notes that ran short" (
@@ -80,7 +89,7 @@ test "the finished review shows every mark and no other, and counts the notes th
   var above = List.filled(80, " "), below = List.filled(80, " ")
   for tick, sample in samples {
     edit row = if sample.position == 0 { below } else { above }
-    if sample.is_short { row[7 + tick * 72 / 320] = "×" }
+    if sample.is_short { row[7 + column_for(tick)] = "×" }
   }
 
   lines = review_of(notes, bowing)
