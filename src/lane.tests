@@ -89,3 +89,22 @@ test "the ribbon has the thickness and the color of what's played, whatever the 
 test "each note that has gone by is labeled with its own grade" {
   expect lane_after([:faster, :faster], 120)[0].words().list()[..2] == ["sweet", "rough"]
 }
+
+// Returns the verdict on one note, and the lane as that note ends.
+fn turning_in(wanted: Note, pace: Size, turn: Size) -> (Verdict, Text) {
+  bowing = List.filled(pace, Cue { tick: 0, call: :faster }) + [Cue { tick: turn, call: :reverse }]
+  var shown = Performance.new([wanted]), frame = Frame.new((80, 8))
+  for _ in 0..wanted.end { shown.follow(bowing) }
+  draw(edit frame, 0, shown)
+  (shown.verdicts[0], frame.text())
+}
+
+test "a quick turn that breaks a note leaves a gap in the ribbon" {
+  (verdict, screen) = turning_in(Note { start: 60, end: 140, dynamic: :mp }, pace: 2, turn: 102)
+  expect verdict.grade == :fair and screen.contains("·")
+}
+
+test "a note that only just runs short has a × in the ribbon" {
+  (verdict, screen) = turning_in(Note { start: 560, end: 640, dynamic: :p }, pace: 1, turn: 603)
+  expect verdict.fault == :ran_short and screen.contains("×")
+}
