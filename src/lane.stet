@@ -38,6 +38,15 @@ pub fn draw(edit frame: Frame, top: Int, shown: Performance) {
     any tick, sample in shown.samples { sample == drawn and column_of(tick, shown.now()) == column }
   }
 
+  // However briefly the bow ran short or the tone broke, that column doesn't hide it.
+  claim before draw_ribbon(_, column, _, _, drawn) {
+    every tick, sample in shown.samples {
+      if column_of(tick, shown.now()) == column and not drawn.is_short {
+        not sample.is_short and (sample.tone is :clean(_) or drawn.tone is not :clean(_))
+      }
+    }
+  }
+
   // No column is left out, and no band is so low that it loses some of its thickness.
   claim every past in 0..now_column {
     if past >= column_of(0, shown.now()) { draw_ribbon(column: past) called }
@@ -124,6 +133,8 @@ fn draw_ribbon(edit frame: Frame, column: Int, bottom: Int, middle: Int, sample:
     every cell in band(bottom, middle, heard) { Frame.put(row: cell.0, text: cell.1) called }
   }
 
+  // Anything else is drawn too, as its own mark.
+  claim if sample.is_short or sample.tone is not :clean(_) { Frame.put called }
   claim before Frame.put(_, at_column, at_row, mark, _) {
     at_column == column and match sample.tone {
       _ if sample.is_short => mark == "×"

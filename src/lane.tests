@@ -108,3 +108,25 @@ test "a note that only just runs short has a × in the ribbon" {
   (verdict, screen) = turning_in(Note { start: 560, end: 640, dynamic: :p }, pace: 1, turn: 603)
   expect verdict.fault == :ran_short and screen.contains("×")
 }
+
+// The pauses are short, so that the tone often changes within a column.
+type Pause = Int where 0 <= it <= 12
+
+test "a column has a × if the bow ran short in it, and a band only if the tone never broke" (
+  steps: List<(Call, Pause)>,
+) {
+  var shown = Performance.new([Note { start: 0, end: 1, dynamic: :p }]), frame = Frame.new((80, 8))
+  for (call, pause) in [(Call.faster, Pause(12))] + steps {
+    shown.call(call)
+    for _ in 0..pause { shown.step() }
+  }
+
+  draw(edit frame, 0, shown)
+  rows = frame.text().lines().map(line => line.pad_end(80).char_list())
+  for age in 1..=min(shown.now() / 5, 20) {
+    ticks = shown.samples[5 * (shown.now() / 5 - age)..][..5]
+    expect rows.any(row => row[20 - age] == '×') == ticks.any(tick => tick.is_short)
+    expect (band_in(frame, 20 - age).0 > 0)
+      == ticks.all(tick => tick.tone is :clean(_) and not tick.is_short)
+  }
+}
