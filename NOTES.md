@@ -22,7 +22,7 @@
 - Someone who falls is down for 3 to 5 seconds, and the bow is slower and lighter without them. A pileup costs nothing else.
 - The end of the bow stops the crew, but they keep shoving, so reversing there without slowing down can still cause a pileup.
 - Reversing from a stroll overtakes any call to hurry that's still on its way down the line, so nobody speeds up the old way.
-- Each column of the ribbon is a quarter of a second, and shows how that ended, so a briefer sound may not show there.
+- Each column of the ribbon is a quarter of a second. It shows a × if the bow ran short in that time, or else the latest break in the tone, or else how the quarter ended. So a briefer change of loudness may not show there.
 - The crew is the same in every tune. Anyone who's still going the wrong way is drawn in yellow.
 - A left or right arrow reverses only if it points against the standing order.
 - Hints are on at first in the first two levels. They show the tune's own bowing, and don't adapt to what the player has done.

@@ -61,11 +61,20 @@ pub fn draw(edit frame: Frame, top: Int, shown: Performance) {
   }
 
   for column in 0..now_column {
-    tick = (shown.now() / ticks_per_column + column - now_column + 1) * ticks_per_column - 1
-    if shown.samples.get(tick) is some(sample) {
-      draw_ribbon(edit frame, column, bottom, lowest_middle + pitch_at(shown.notes, tick), sample)
-    }
+    start = (shown.now() / ticks_per_column + column - now_column) * ticks_per_column
+    if start < 0 { continue }
+
+    end = start + ticks_per_column
+    middle = lowest_middle + pitch_at(shown.notes, end - 1)
+    draw_ribbon(edit frame, column, bottom, middle, sample_to_show(shown.samples[start..end]))
   }
+}
+
+// A single tick of trouble can cost a grade, so that comes before how the column ended.
+fn sample_to_show(samples: [Sample]) -> Sample {
+  samples.last_where(sample => sample.is_short)
+    else samples.last_where(sample => sample.tone is not :clean(_))
+    else samples[samples.size - 1]
 }
 
 // Shows the calls of a bowing, each of which is due as it reaches the line.

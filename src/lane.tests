@@ -23,7 +23,7 @@ test "the ribbon follows the melody, and leaves a shadow where it's too thin" {
     "                ░░░░▄▄▄▄    ████████",
     "               ▄████████    ▀▀▀▀▀▀▀▀",
     "             ▄█▀    │",
-    "▀▀███████████▀      │",
+    "·▀███████████▀      │",
     "                    │",
   ]
 }
