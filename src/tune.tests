@@ -99,3 +99,15 @@ test "the hair on a note's label is what the bowing really uses" (level: Level, 
     expect hair_needed(each_note).any(labeled => (labeled - used).abs() < 250)
   }
 }
+
+test "a bowing saves up the level's hair before each long note" (level: Level, seed: Seed) {
+  composed = Tune.compose(level, seed)
+  samples = composed.played_by(composed.bowing).samples
+  for index in 2..composed.notes.size by 3 {
+    (previous, long) = (composed.notes[index - 1], composed.notes[index])
+    goes_right = samples[long.end - 1].position > samples[long.start].position
+    expect samples[previous.end - 1..long.start].any(sample => {
+      (if goes_right { 30_000 - sample.position } else { sample.position }) >= level.long_hair
+    })
+  }
+}
