@@ -87,6 +87,7 @@ pub fn Game.call(edit self, call: Call) {
 
 pub fn Game.tick(edit self) {
   claim if old @stage is not :playing { self == old self }
+  claim if old @is_watching { @is_watching and @stage is not :review }
   claim if old @stage is :playing and not old @is_watching {
     @performance.fiddle == (old @performance.fiddle).after_step().0
       and @performance.samples

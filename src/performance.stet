@@ -81,6 +81,7 @@ pub fn Performance.now(self) -> Size { @samples.size }
 pub fn Performance.duration(self) -> Int { @notes[@notes.size - 1].end + closing_ticks }
 
 pub fn Performance.is_over(self) -> Bool {
+  claim result == (@samples.size >= @notes[@notes.size - 1].end + 20)
   claim if result { @verdicts.size == @notes.size }
 
   @now() >= @duration()

@@ -232,6 +232,14 @@ test "the old fiddler can't be put off, and earns the player nothing" {
   expect player.screen().contains(">  Barn practice")
 }
 
+test "watching from a review ends at the menu, with the same tune" {
+  var player = Player.new()
+  player.perform()
+  player.press("w")
+  player.wait_for_end()
+  expect player.screen().contains(">  Barn practice") and player.state.tune.seed == 1
+}
+
 test "a player who has seen enough starts the tune afresh" {
   var player = Player.at_title()
   player.press("w", ticks: 100)
