@@ -3,7 +3,8 @@
 ## Open questions about the spec
 - It names four calls, and none of them takes weight off the bow. So "press" is a switch: calling it again tells the crew to ease off.
 - It doesn't say whether the gaps between notes have to be silent. They aren't graded, so the player may use them to turn, or to haul the bow to a better place.
-- Rule 6 doesn't say what "down to a stroll" means for a crew that's held still by the end of the bow. It counts once the standing order is a stroll or a halt. Anywhere else, it's enough that nobody is moving faster than 1 m/s, whatever has been called.
+- Rule 6 doesn't say what "down to a stroll" means for a crew that's held still by the end of the bow. It counts once the standing order is a stroll or a halt. Anywhere else, it's enough that nobody is moving faster than 1 m/s, whatever has been called. So a crew that looks still can be toppled: pull against the end at 2 m/s and reverse, and 8 fall. Should reversing there always be safe?
+- It doesn't say which fault the review should name. Apart from running short, it's the one that lasted longest. So a note that's broken by a turn usually reads "too soft", for the slowing down, though the break cost it more. Should a break be named first?
 
 ## Rules that must always hold
 1. The bow never travels beyond either end, whatever I call.
@@ -23,8 +24,9 @@
 - The end of the bow stops the crew, but they keep shoving, so reversing there without slowing down can still cause a pileup.
 - Reversing from a stroll overtakes any call to hurry that's still on its way down the line, so nobody speeds up the old way.
 - Each column of the ribbon is a quarter of a second. It shows a × if the bow ran short in that time, or else the latest break in the tone, or else how the quarter ended. So a briefer change of loudness may not show there.
+- The hair gauge rounds to the nearest meter, so it can show half a meter more than there is.
 - The crew is the same in every tune. Anyone who's still going the wrong way is drawn in yellow.
 - A left or right arrow reverses only if it points against the standing order.
 - Hints are on at first in the first two levels. They show the tune's own bowing, and don't adapt to what the player has done.
-- Watching the old fiddler earns no review and no level.
+- Watching the old fiddler earns no review and no level. It ends at the menu, so watching from a review gives up that review's offer of the next tune.
 - The tune waits while the terminal is too small. On a terminal that can't keep up, it slows down and skips nothing.
