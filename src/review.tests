@@ -185,3 +185,36 @@ test "there's a × over a note, or between two, exactly when the bow ran short t
     }
   }
 }
+
+fn cues(calls: [(Size, Call)]) -> List<Cue> { calls.map(((tick, call)) => Cue { tick, call }) }
+
+// Plays Barn practice #0 by its first few hints and then by the calls, and reads the third note's
+// line. That's an mp, which lasts from tick 285 to tick 465.
+fn long_note_line(hints: Size, calls: [(Size, Call)]) -> Text {
+  composed = Tune.compose(:barn, 0)
+  review_of(composed.notes, composed.bowing[..hints] + cues(calls))[17]
+}
+
+test "a turn in the middle of a note is named, and not the slowing down for it" {
+  expect long_note_line(6, [(360, :slower), (380, :reverse), (380, :faster)])
+    == "  3 mp rough broken by a turn"
+}
+
+test "a bow that stops and goes on the same way fell silent" {
+  expect long_note_line(6, [(340, :slower), (380, :slower), (400, :faster), (400, :faster)])
+    == "  3 mp rough fell silent"
+}
+
+test "a scrape that splits a note is named, though the note was too soft for longer" {
+  expect long_note_line(6, [(340, :slower), (360, :press), (380, :press), (380, :faster)])
+    == "  3 mp rough scraped"
+}
+
+test "running short is named before a turn" {
+  expect long_note_line(6, [(300, :slower), (320, :reverse), (320, :faster)])
+    == "  3 mp rough ran short for 1.9 s"
+}
+
+test "a turn that leaves most of the note unbroken isn't named" {
+  expect long_note_line(4, [(290, :reverse)]) == "  3 mp rough too soft"
+}
