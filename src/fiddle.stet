@@ -9,6 +9,8 @@ pub data Sample {
   tone: Tone = :silent,
   // Where the bow was afterward.
   position: Int = 0,
+  // How far it really went, to the right.
+  travel: Int = 0,
   // The crew pulled for more bow than there was.
   is_short: Bool = false,
   // How many villagers fell over.
@@ -35,6 +37,7 @@ pub fn Fiddle.call(edit self, call: Call) {
 
 pub fn Fiddle.step(edit self) -> Sample {
   claim result.position == @bow.position and 0 <= result.position <= bow_length
+  claim result.travel == @bow.position - old @bow.position
 
   // The tone comes from how far the bow really went, and from the weight that's really on it.
   claim result.tone == tone_of((@bow.position - old @bow.position).abs(), @crew.pressure())
@@ -69,7 +72,8 @@ pub fn Fiddle.step(edit self) -> Sample {
   if is_short { @crew.halt() }
 
   speed: Speed = travel.abs()
-  Sample { tone: tone_of(speed, @crew.pressure()), position: @bow.position, is_short, falls }
+  tone = tone_of(speed, @crew.pressure())
+  Sample { tone, position: @bow.position, travel, is_short, falls }
 }
 
 // These two let a claim say exactly what a call and a step do.

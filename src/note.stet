@@ -21,6 +21,7 @@ pub table Grade | points: Int {
 
 pub table Fault | description: Str {
   ran_short     | "ran short"
+  turned        | "broken by a turn"
   scraped       | "scraped"
   whistled      | "whistled"
   too_soft      | "too soft"
@@ -57,6 +58,32 @@ pub spec fn is_held(wanted: Dynamic, samples: [Sample], percent: Int) -> Bool {
   }
 }
 
+// The clean tone stops and begins again, and no unbroken stretch of it lasts 85% of the note.
+pub spec fn is_split(samples: [Sample]) -> Bool {
+  has_gap(samples, samples.size) and every first in 0..=samples.size {
+    every end in first..=samples.size {
+      if is_unbroken(samples, first, end) { 100 * (end - first) < 85 * samples.size }
+    }
+  }
+}
+
+// Before the tick `end`, there's a tick with no clean tone between two that have one.
+spec fn has_gap(samples: [Sample], end: Int) -> Bool {
+  any again in 0..end {
+    is_clean_at(samples, again) and any gap in 0..again {
+      not is_clean_at(samples, gap) and any earlier in 0..gap { is_clean_at(samples, earlier) }
+    }
+  }
+}
+
+spec fn is_unbroken(samples: [Sample], first: Int, end: Int) -> Bool {
+  every tick in first..end { is_clean_at(samples, tick) }
+}
+
+spec fn is_clean_at(samples: [Sample], tick: Int) -> Bool {
+  0 <= tick < samples.size and samples[tick].tone is :clean(_)
+}
+
 // Grades a note from the samples of its ticks.
 pub fn judge(wanted: Dynamic, samples: [Sample]) -> Verdict {
   require not samples.is_empty()
@@ -72,6 +99,17 @@ pub fn judge(wanted: Dynamic, samples: [Sample]) -> Verdict {
     == (is_held(wanted, samples, 85) and samples.all(sample => not sample.is_short))
   claim (result.grade is :sweet | :fair) == is_held(wanted, samples, 60)
   claim (result.grade is not :lost) == is_held(wanted, samples, 30)
+
+  // A split note is blamed on what broke it, and never on its loudness.
+  claim if is_split(samples) {
+    result.fault is some(:ran_short | :turned | :silent | :scraped | :whistled)
+  }
+
+  claim (result.fault == :turned)
+    == (is_split(samples)
+      and samples.all(sample => not sample.is_short)
+      and samples.any(sample => sample.travel < 0)
+      and samples.any(sample => sample.travel > 0))
 
   grade = grade_of(100 * best_stroke(wanted, samples) / (full_credit * samples.size))
   if samples.any(sample => sample.is_short) {

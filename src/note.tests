@@ -44,3 +44,50 @@ test "a note has a fault unless it's sweet" (wanted: Dynamic, first: Sample, res
   verdict = judge(wanted, [first] + rest)
   expect (verdict.fault is none) == (verdict.grade is :sweet)
 }
+
+// The fault for a note that's neither sweet nor short, worked out from the words of NOTES.md.
+fn fault_by_the_rules(wanted: Dynamic, samples: [Sample]) -> Fault? {
+  stretches = samples.split_where(sample => sample.tone is not :clean(_)).map(part => part.size)
+  was_split = stretches.count(ticks => ticks > 0) >= 2
+    and not stretches.any(ticks => 20 * ticks >= 17 * samples.size)
+  ways = Set.of(samples.map(sample => sample.travel.sign()))
+  if was_split and ways.has(-1) and ways.has(1) { return :turned }
+
+  // A Map keeps the faults in the order that they began.
+  var lasted = Map<Fault, Int>()
+  for sample in samples {
+    lasted.increment(match sample.tone {
+      :silent => :silent
+      :scrape => :scraped
+      :whistle => :whistled
+      :clean(played) if was_split or played == wanted => continue
+      :clean(played) => if Int(played) < Int(wanted) { :too_soft } else { :too_loud }
+    })
+  }
+
+  lasted.keys().first_where(fault => lasted.all((_, ticks) => ticks <= lasted[fault]))
+}
+
+// Stretches are short, so that faults often tie, but for one that may be most of the note.
+type FewTicks = Int where 1 <= it <= 3
+type Way = Int where -1 <= it <= 1
+
+test "the fault that's named is the first that applies" (
+  wanted: Dynamic,
+  stretches: List<(Tone, FewTicks, Way)>,
+  held: (Dynamic, u8),
+) {
+  may_turn = each(false, true)
+  var samples = stretches.flat_map(((tone, ticks, way)) => {
+    List.filled(ticks, Sample { tone, travel: if may_turn { way } else { way.abs() } })
+  })
+
+  at = each(0, samples.size / 2, samples.size)
+  for _ in 0..=held.1 {
+    samples.insert(at, Sample { tone: :clean(held.0), travel: 1 })
+  }
+
+  verdict = judge(wanted, samples)
+  expect verdict.fault
+    == if verdict.grade is :sweet { none } else { fault_by_the_rules(wanted, samples) }
+}

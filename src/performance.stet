@@ -40,10 +40,19 @@ pub type Performance {
       == any tick in @notes[i].start..@notes[i].end { @samples[tick].is_short }
   }
 
+  // A verdict blames a turn only if the bow went both ways during that note.
+  claim every i in 0..@verdicts.size {
+    if @verdicts[i].fault == :turned {
+      (any tick in @notes[i].start..@notes[i].end { @samples[tick].travel < 0 })
+        and any tick in @notes[i].start..@notes[i].end { @samples[tick].travel > 0 }
+    }
+  }
+
   // The samples follow the bow, which is silent at every tick that it stayed where it was.
   claim @fiddle.bow.position == position_after(@samples, @samples.size)
   claim every tick, sample in @samples {
     0 <= sample.position <= bow_length
+      and sample.travel == sample.position - position_after(@samples, tick)
       and if sample.position == position_after(@samples, tick) { sample.tone is :silent }
   }
 

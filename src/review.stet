@@ -158,6 +158,9 @@ fn draw_span(edit frame: Frame, index: Size, span: Span, verdict: Verdict) {
 
 fn draw_entry(edit frame: Frame, index: Size, wanted: Note, verdict: Verdict, samples: [Sample]) {
   claim (Frame.append(text: "ran short") called) == (verdict.fault == :ran_short)
+  claim (Frame.append(text: "broken by a turn") called) == (verdict.fault == :turned)
+  claim (Frame.append(text: "too soft") called) == (verdict.fault == :too_soft)
+  claim (Frame.append(text: "too loud") called) == (verdict.fault == :too_loud)
 
   frame.put(
     1 + 39 * (index / list_rows),
