@@ -4,7 +4,6 @@
 - It names four calls, and none of them takes weight off the bow. So "press" is a switch: calling it again tells the crew to ease off.
 - It doesn't say whether the gaps between notes have to be silent. They aren't graded, so the player may use them to turn, or to haul the bow to a better place.
 - Rule 6 doesn't say what "down to a stroll" means for a crew that's held still by the end of the bow. It counts once the standing order is a stroll or a halt. Anywhere else, it's enough that nobody is moving faster than 1 m/s, whatever has been called. So a crew that looks still can be toppled: pull against the end at 2 m/s and reverse, and 8 fall. Should reversing there always be safe?
-- It doesn't say which fault the review should name. Apart from running short, it's the one that lasted longest. So a note that's broken by a turn usually reads "too soft", for the slowing down, though the break cost it more. Should a break be named first?
 
 ## Rules that must always hold
 1. The bow never travels beyond either end, whatever I call.
@@ -13,9 +12,16 @@
 4. Each note is graded once, when it ends, and its grade never changes.
 5. If the bow ran short during a note, the review says so, and it never says so of another note.
 6. Nobody falls over unless I reverse, and reversing is always safe once the whole crew is down to a stroll.
+7. The review never calls a split note too soft or too loud, and says "broken by a turn" only if the bow moved both ways during that note.
 
 ## Other rules
 - A note is graded by its best unbroken stretch of clean tone, in which a loudness that's one step out counts half. It's sweet from 85% of the note, fair from 60% and rough from 30%, and otherwise lost. A note that ran short is fair at best.
+- A note is *split* if its clean tone stops and begins again within the note, and no unbroken stretch of clean tone, at whatever loudness, lasts 85% of it.
+- For a note that isn't sweet, the review names the first of these that applies. A fault's length is all of its time in the note added up, and a tie goes to the one that began first.
+  1. "ran short".
+  2. "broken by a turn", if the note is split and the bow really moved both ways during it. A call to reverse isn't enough.
+  3. For any other split note, whichever of "fell silent", "scraped" and "whistled" lasted longest.
+  4. The fault that lasted longest.
 - Sweet, fair and rough earn 3, 2 and 1 points, and the score is the percentage of the tune's points. A score of 60 makes the next tune one level harder. Any level can also be chosen from the menu.
 - The next tune has the next seed, and 999999 is followed by 0.
 - The bow runs short when the crew pulls against its end. Resting there doesn't count. Running short between notes is marked on the review's chart, but costs no note anything.

@@ -116,7 +116,7 @@ pub fn judge(wanted: Dynamic, samples: [Sample]) -> Verdict {
     return Verdict { grade: if grade is :sweet { :fair } else { grade }, fault: :ran_short }
   }
 
-  Verdict { grade, fault: if grade is :sweet { none } else { commonest_fault(wanted, samples) } }
+  Verdict { grade, fault: if grade is :sweet { none } else { main_fault(wanted, samples) } }
 }
 
 fn grade_of(percent: Int) -> Grade {
@@ -179,6 +179,43 @@ fn credit(wanted: Dynamic, played: Dynamic) -> Int {
   max(full_credit - (Int(played) - Int(wanted)).abs(), 0)
 }
 
+// Only one stretch counts, so a break costs a split note more than its length would suggest.
+fn main_fault(wanted: Dynamic, samples: [Sample]) -> Fault? {
+  if not has_split(samples) { return commonest_fault(wanted, samples) }
+  if samples.any(sample => sample.travel < 0) and samples.any(sample => sample.travel > 0) {
+    return :turned
+  }
+
+  commonest_fault(wanted, samples.filter(sample => sample.tone is not :clean(_)))
+}
+
+// The clean tone came in several stretches, none of which was long enough to be sweet.
+fn has_split(samples: [Sample]) -> Bool {
+  claim result == is_split(samples)
+
+  var longest = 0, current = 0, has_resumed = false
+  for tick, sample in samples {
+    invariant 0 <= current <= longest <= tick
+    invariant is_unbroken(samples, tick - current, tick)
+      and not is_clean_at(samples, tick - current - 1)
+    invariant any first in 0..=tick - longest { is_unbroken(samples, first, first + longest) }
+    invariant every first in 0..=tick {
+      every end in first..=tick {
+        if is_unbroken(samples, first, end) { end - first <= longest }
+      }
+    }
+
+    invariant has_resumed == has_gap(samples, tick)
+
+    current = if sample.tone is :clean(_) { current + 1 } else { 0 }
+    if current == 1 and longest > 0 { has_resumed = true }
+    longest = max(longest, current)
+  }
+
+  has_resumed and grade_of(100 * longest / samples.size) is not :sweet
+}
+
+// On a tie, it's the one that began first.
 fn commonest_fault(wanted: Dynamic, samples: [Sample]) -> Fault? {
   faults = samples.filter_map(sample => fault_in(sample.tone, wanted))
   faults.max_by(fault => faults.count(other => other == fault))

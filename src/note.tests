@@ -35,6 +35,25 @@ test "the fault that lasted longest is the one that's named" {
   expect verdict_on([(:whistle, 9), (:scrape, 5), (right, 26)]).fault == :whistled
 }
 
+test "a note is split unless one stretch lasts 85% of it, at whatever loudness" {
+  (held, fault) = each((85, Fault.too_soft), (84, Fault.silent))
+  expect verdict_on([(:clean(:p), held), (:silent, 1), (right, 99 - held)]).fault == fault
+}
+
+test "a note that starts late and ends early isn't split" {
+  expect verdict_on([(:silent, 20), (:clean(:mp), 60), (:scrape, 20)]).fault == :too_soft
+}
+
+test "a split note's breaks are added up, and a tie goes to the one that began first" {
+  (first, second, fault) = each(
+    (Tone.whistle, Tone.scrape, Fault.whistled),
+    (Tone.scrape, Tone.silent, Fault.scraped),
+    (Tone.silent, Tone.whistle, Fault.silent),
+  )
+  expect verdict_on([(first, 2), (:clean(:f), 20), (second, 5), (right, 20), (first, 3)]).fault
+    == fault
+}
+
 test "running short for even one tick is named, and spoils a sweet note" {
   samples = List.filled(99, Sample { tone: right }) + [Sample { is_short: true }]
   expect judge(:mf, samples) == Verdict { grade: :fair, fault: :ran_short }

@@ -1,3 +1,5 @@
+import ./note { Fault }
+
 const sweet = Verdict { grade: :sweet, fault: none }
 
 // Playing to the end of these takes 45 m of hair at a jog, and just under 30 m at a walk.
@@ -30,6 +32,21 @@ test "running short between notes isn't held against either" {
   played = rehearse(notes, at_once([:faster, :faster, :faster]) + turn)
   expect played.samples.any(sample => sample.is_short)
   expect played.verdicts == [sweet, sweet]
+}
+
+test "a turn counts from the note's first tick, and not before" {
+  turn_and_stop = [
+    Cue { tick: 0, call: :faster },
+    Cue { tick: 200, call: :reverse },
+    Cue { tick: 240, call: :slower },
+    Cue { tick: 280, call: :faster },
+  ]
+  samples = rehearse(two_long_notes, turn_and_stop).samples
+  last_right = samples.find_last_where(sample => sample.travel > 0) else panic("it never moved")
+
+  (start, fault) = each((last_right, Fault.turned), (last_right + 1, Fault.silent))
+  played = rehearse([Note { start, end: 320, dynamic: :p }], turn_and_stop)
+  expect played.verdicts[0].fault == fault
 }
 
 test "a note is graded on its last tick" {

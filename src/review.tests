@@ -205,6 +205,12 @@ test "a bow that stops and goes on the same way fell silent" {
     == "  3 mp rough fell silent"
 }
 
+test "a call to reverse that the bow never follows isn't a turn" {
+  stop: List<(Size, Call)> = [(340, :slower), (360, :slower), (380, :reverse)]
+  expect long_note_line(6, stop + [(390, :reverse), (400, :faster), (400, :faster)])
+    == "  3 mp rough fell silent"
+}
+
 test "a scrape that splits a note is named, though the note was too soft for longer" {
   expect long_note_line(6, [(340, :slower), (360, :press), (380, :press), (380, :faster)])
     == "  3 mp rough scraped"
