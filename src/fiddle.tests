@@ -32,10 +32,21 @@ test "at the end the bow is silent and short, until the crew turns around" {
   expect back[39].tone == :clean(:p) and not back[39].is_short
 }
 
-test "the end of the bow is no way to reverse at a run, since the slow ones are still shoving" {
+test "a crew that the end has stopped reverses safely, and sets off at the pace that stands" {
+  (opening, ticks, travel) =
+    each(([Call.reverse, :faster, :faster], 40, 100), ([Call.faster, :faster, :faster], 240, -150))
   var fiddle = Fiddle.new()
-  _ = fiddle.play([:faster, :faster, :faster], 300)
-  expect fiddle.play([:reverse], 40).any(sample => sample.falls > 0)
+  expect fiddle.play(opening, ticks)[ticks - 1].is_short
+
+  back = fiddle.play([:reverse], 100)
+  expect back.sum(sample => sample.falls) == 0
+  expect back[99].travel == travel
+}
+
+test "a reversal at a jog in the middle of the bow topples 16" {
+  var fiddle = Fiddle.new()
+  _ = fiddle.play([:faster, :faster, :faster], 100)
+  expect fiddle.play([:reverse], 200).sum(sample => sample.falls) == 16
 }
 
 test "a crew that's resting at the end hasn't run short" {
