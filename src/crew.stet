@@ -90,9 +90,7 @@ pub spec fn Crew.is_steady(self) -> Bool {
 
 // Making this call now would turn a crew that isn't down to a stroll.
 pub spec fn Crew.is_sudden(self, call: Call) -> Bool {
-  call is :reverse
-    and ((any villager in @villagers { villager.velocity.abs() > 50 })
-      or (@is_halted and @order.pace > 1))
+  call is :reverse and any villager in @villagers { villager.velocity.abs() > 50 }
 }
 
 pub fn Crew.new() -> Crew {

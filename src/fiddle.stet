@@ -62,6 +62,9 @@ pub fn Fiddle.step(edit self) -> Sample {
     }
   }
 
+  // The end of the bow stops everyone, so it's safe to reverse there whatever the order is.
+  claim if result.is_short { not @crew.is_sudden(:reverse) }
+
   // Nobody falls in a steady crew, and the end of the bow doesn't unsteady it.
   claim if (old @crew).is_steady() { result.falls == 0 and @crew.is_steady() }
 

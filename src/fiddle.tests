@@ -100,16 +100,15 @@ test "whatever came before, nobody falls if every reversal waits for a stroll" (
 ) {
   var fiddle = Fiddle.new()
   (opening, ticks) = each((0, 0), (1, 20), (3, 20), (3, 260))
-  var latest = fiddle.play(List.filled(opening, Call.faster), ticks).last() else Sample {}
+  if each(false, true) { fiddle.call(:reverse) }
+  _ = fiddle.play(List.filled(opening, Call.faster), ticks)
   for (call, pause) in steps {
     is_too_soon = fiddle.crew.villagers.any(villager => villager.velocity.abs() > 50)
-      or (latest.is_short and fiddle.crew.order.pace > 1)
     for sample in fiddle.play(
       [if call is :reverse and is_too_soon { :slower } else { call }],
       pause,
     ) {
       expect sample.falls == 0
-      latest = sample
     }
   }
 
