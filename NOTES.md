@@ -3,7 +3,6 @@
 ## Open questions about the spec
 - It names four calls, and none of them takes weight off the bow. So "press" is a switch: calling it again tells the crew to ease off.
 - It doesn't say whether the gaps between notes have to be silent. They aren't graded, so the player may use them to turn, or to haul the bow to a better place.
-- Rule 6 doesn't say what "down to a stroll" means for a crew that's held still by the end of the bow. It counts once the standing order is a stroll or a halt. Anywhere else, it's enough that nobody is moving faster than 1 m/s, whatever has been called. So a crew that looks still can be toppled: pull against the end at 2 m/s and reverse, and 8 fall. Should reversing there always be safe?
 
 ## Rules that must always hold
 1. The bow never travels beyond either end, whatever I call.
@@ -11,7 +10,7 @@
 3. Every tune that I'm given can be played: there's a bowing for it that this crew performs with every note sweet, no pileup and no running short.
 4. Each note is graded once, when it ends, and its grade never changes.
 5. If the bow ran short during a note, the review says so, and it never says so of another note.
-6. Nobody falls over unless I reverse, and reversing is always safe once the whole crew is down to a stroll.
+6. Nobody falls over unless I reverse, and reversing never topples anyone when nobody is moving faster than a stroll, wherever the bow is.
 7. The review never calls a split note too soft or too loud, and says "broken by a turn" only if the bow moved both ways during that note.
 
 ## Other rules
@@ -27,7 +26,7 @@
 - The bow runs short when the crew pulls against its end. Resting there doesn't count. Running short between notes is marked on the review's chart, but costs no note anything.
 - The review's chart bends time a little, so that every note and every gap has columns of its own.
 - Someone who falls is down for 3 to 5 seconds, and the bow is slower and lighter without them. A pileup costs nothing else.
-- The end of the bow stops the crew, but they keep shoving, so reversing there without slowing down can still cause a pileup.
+- A crew that the bow's end has stopped is down to a stroll, whatever the standing order. After a reversal there, it sets off the other way at the pace that stands.
 - Reversing from a stroll overtakes any call to hurry that's still on its way down the line, so nobody speeds up the old way.
 - Each column of the ribbon is a quarter of a second. It shows a × if the bow ran short in that time, or else the latest break in the tone, or else how the quarter ended. So a briefer change of loudness may not show there.
 - The hair gauge rounds to the nearest meter, so it can show half a meter more than there is.

@@ -50,7 +50,7 @@ The villagers take up to half a second to hear you, so call early, and get them 
 - **The tone** comes from how far the bow really moved and from the crew's total weight on it, and that tone is the one that's recorded and graded. Making a call moves nobody by itself. A still bow is silent, full weight scrapes at a stroll, and more speed or weight never makes a clean tone softer. The exact boundaries between tones, and how quickly each villager responds, are only tested.
 - **Grades.** A note is graded exactly when it ends, from its own ticks, and its grade never changes. Each grade takes just the share of the note that NOTES.md gives, and so a note that's held right throughout is sweet, and one with no clean tone is lost.
 - **Faults.** A verdict is "ran short" exactly when the bow ran short during that note. Otherwise it's "broken by a turn" exactly when the note is split, as NOTES.md defines it, and the bow really moved both ways during it. Any other split note fell silent, scraped or whistled, and is never too soft or too loud. Which of those three is named, and which fault a note that isn't split gets, are only tested.
-- **Falls.** Nobody falls before the first reversal. After a reversal that's called when nobody is going faster than a stroll, nobody falls until the next one, whatever else is called before or after. The exception is a crew that's still shoving against the bow's end, under an order that's faster than a stroll. That a sudden reversal does cause a pileup, and how long people stay down, are only tested.
+- **Falls.** Nobody falls before the first reversal. After a reversal that's called when nobody is going faster than a stroll, nobody falls until the next one, whatever else is called before or after. That includes a crew that the bow's end has stopped, whatever the standing order. That a sudden reversal does cause a pileup, and how long people stay down, are only tested.
 - **The review** draws a `×` on its chart for every tick that ran short, and for no other. Each note has columns of its own there, which hold its own marks and no others. Every note gets an entry, which says "ran short", "broken by a turn", "too soft" or "too loud" exactly when its verdict does.
 - **The ribbon** draws each column from a tone that was recorded in that column's quarter of a second, and never hides that the bow ran short or the tone broke, however briefly. Each kind of trouble has its own mark, and a louder tone is always thicker.
 - **The score** follows from the grades, and is 100 only if every note is sweet. A score of 60 or more makes the next tune one level harder, up to the last, and a lower one doesn't. Watching earns no review.

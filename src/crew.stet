@@ -75,8 +75,6 @@ pub type Crew {
   pub readonly order: Order = Order {},
   // The order at each of the last few ticks, newest first.
   recent_orders: [Order; max_lag + 1] = [Order {}; max_lag + 1],
-  // The end of the bow stopped them on the latest tick.
-  pub readonly is_halted: Bool = false,
 }
 
 // Nobody is going the wrong way faster than a stroll, or has yet to hear a call to. A crew starts
@@ -117,15 +115,13 @@ pub fn Crew.call(edit self, call: Call) {
   @order = @order.after(call)
 }
 
-// A crew that's held by the end of the bow is still shoving at the pace that was called.
 fn Crew.is_down_to_a_stroll(self) -> Bool {
   @villagers.all(villager => villager.velocity.abs() <= stroll)
-    and not (@is_halted and @order.pace > 1)
 }
 
 // Moves on by one tick, and returns how many villagers fell over.
 pub fn Crew.step(edit self) -> Size {
-  claim @order == old @order and not @is_halted
+  claim @order == old @order
   claim if (old self).is_steady() { result == 0 and @is_steady() }
 
   // Nobody goes down without being counted.
@@ -137,7 +133,6 @@ pub fn Crew.step(edit self) -> Size {
 
   for age in reverse 0..max_lag { @recent_orders[age + 1] = @recent_orders[age] }
   @recent_orders[0] = @order
-  @is_halted = false
 
   for place, kind in lineup { @villagers[place].follow(kind, @recent_orders[kind.lag]) }
   @pile_up()
@@ -196,5 +191,4 @@ pub fn Crew.pressure(self) -> Pressure {
 // Everyone stops dead, as they do when the bow comes to its end.
 pub fn Crew.halt(edit self) {
   for edit villager in @villagers { villager.velocity = 0 }
-  @is_halted = true
 }

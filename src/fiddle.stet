@@ -46,7 +46,6 @@ pub fn Fiddle.step(edit self) -> Sample {
   // The bow runs short only at an end, and otherwise keeps up with the crew.
   claim if result.is_short { @bow.position == 0 or @bow.position == bow_length }
   claim if not result.is_short { @bow.position == old @bow.position + @crew.pull() }
-  claim @crew.is_halted == result.is_short
 
   // It runs short exactly when the crew pulls for more hair than there is.
   claim result.is_short
@@ -64,6 +63,7 @@ pub fn Fiddle.step(edit self) -> Sample {
 
   // The end of the bow stops everyone, so it's safe to reverse there whatever the order is.
   claim if result.is_short { not @crew.is_sudden(:reverse) }
+  claim if result.is_short { @crew.villagers.all(villager => villager.velocity == 0) }
 
   // Nobody falls in a steady crew, and the end of the bow doesn't unsteady it.
   claim if (old @crew).is_steady() { result.falls == 0 and @crew.is_steady() }
