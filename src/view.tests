@@ -302,6 +302,21 @@ test "the hair gauge counts toward the end that was called" {
   expect player.screen().contains(" 5 m ←")
 }
 
+test "the hair gauge rounds down, in both directions" {
+  (ticks, position, ahead, behind) = each(
+    (0, 0, " 30 m →", " 0 m ←"),
+    (45, 2239, " 27 m →", " 2 m ←"),
+    (18, 889, " 29 m →", " 0 m ←"),
+  )
+  var player = Player.new()
+  player.press("f", ticks)
+  player.press("s", ticks: 20)
+  expect player.state.performance.fiddle.bow.position == position
+  expect player.screen().contains(ahead)
+  player.press("r")
+  expect player.screen().contains(behind)
+}
+
 test "the chart lights just the orders that play the coming note" {
   var player = Player.new()
   expect player.state.tune.notes[0].dynamic == :mp
