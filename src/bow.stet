@@ -12,6 +12,9 @@ pub type Bow { pub readonly position: Int }
 pub fn Bow.new() -> Bow { Bow { position: 0 } }
 
 pub fn Bow.hair_left(self, direction: Direction) -> Int {
+  // It's how far the bow can go that way before it's at the end.
+  claim @position + direction.sign * result == if direction is :left { 0 } else { 30_000 }
+
   if direction is :right { bow_length - @position } else { @position }
 }
 

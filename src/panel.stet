@@ -2,7 +2,7 @@
 import extra/tui { Frame, Style }
 import ./bow { bow_length }
 import ./note { fault_in }
-import ./order { max_pace, ticks_per_second }
+import ./order { Direction, max_pace, ticks_per_second }
 import ./paint { alarm, faint, meters, plain, seconds, strong, tone_name, tone_style }
 import ./performance { Performance }
 import ./stroke { settled_tone }
@@ -70,6 +70,13 @@ fn draw_tone(edit frame: Frame, row: Int, shown: Performance) {
 }
 
 fn draw_hair(edit frame: Frame, row: Int, shown: Performance) {
+  // The number is the most whole meters that are really left, toward the end that was called.
+  claim draw_reading called
+  claim before draw_reading(_, number, toward) {
+    toward == shown.fiddle.crew.order.direction
+      and 1000 * number <= shown.fiddle.bow.hair_left(toward) < 1000 * (number + 1)
+  }
+
   direction = shown.fiddle.crew.order.direction
   hair = shown.fiddle.bow.hair_left(direction)
   speed = shown.fiddle.crew.pull() * direction.sign
@@ -79,9 +86,13 @@ fn draw_hair(edit frame: Frame, row: Int, shown: Performance) {
   frame.put(gauge_column, row, "hair ", faint)
   frame.append("█".repeat(filled), if is_low { alarm } else { plain })
   frame.append("░".repeat(bar_columns - filled), faint)
-  frame.append(" {meters(hair)} m {if direction is :left { "←" } else { "→" }}", strong)
+  draw_reading(edit frame, meters(hair), direction)
   if speed > 0 {
     lasts = "lasts {seconds(hair / speed)} like this"
     frame.put(gauge_column + 5, row + 1, lasts, if is_low { alarm } else { faint })
   }
+}
+
+fn draw_reading(edit frame: Frame, number: Int, toward: Direction) {
+  frame.append(" {number} m {if toward is :left { "←" } else { "→" }}", strong)
 }
