@@ -12,6 +12,7 @@
 5. If the bow ran short during a note, the review says so, and it never says so of another note.
 6. Nobody falls over unless I reverse, and reversing never topples anyone when nobody is moving faster than a stroll, wherever the bow is.
 7. The review never calls a split note too soft or too loud, and says "broken by a turn" only if the bow moved both ways during that note.
+8. The hair gauge's number is never more than the hair that's left.
 
 ## Other rules
 - A note is graded by its best unbroken stretch of clean tone, in which a loudness that's one step out counts half. It's sweet from 85% of the note, fair from 60% and rough from 30%, and otherwise lost. A note that ran short is fair at best.
@@ -29,7 +30,7 @@
 - A crew that the bow's end has stopped is down to a stroll, whatever the standing order. After a reversal there, it sets off the other way at the pace that stands.
 - Reversing from a stroll overtakes any call to hurry that's still on its way down the line, so nobody speeds up the old way.
 - Each column of the ribbon is a quarter of a second. It shows a × if the bow ran short in that time, or else the latest break in the tone, or else how the quarter ended. So a briefer change of loudness may not show there.
-- The hair gauge rounds to the nearest meter, so it can show half a meter more than there is.
+- The hair gauge's number rounds down to a whole meter, in both directions.
 - The crew is the same in every tune. Anyone who's still going the wrong way is drawn in yellow.
 - A left or right arrow reverses only if it points against the standing order.
 - Hints are on at first in the first two levels. They show the tune's own bowing, and don't adapt to what the player has done.

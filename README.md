@@ -53,12 +53,13 @@ The villagers take up to half a second to hear you, so call early, and get them 
 - **Falls.** Nobody falls before the first reversal. After a reversal that's called when nobody is going faster than a stroll, nobody falls until the next one, whatever else is called before or after. That includes a crew that the bow's end has stopped, whatever the standing order. That a sudden reversal does cause a pileup, and how long people stay down, are only tested.
 - **The review** draws a `×` on its chart for every tick that ran short, and for no other. Each note has columns of its own there, which hold its own marks and no others. Every note gets an entry, which says "ran short", "broken by a turn", "too soft" or "too loud" exactly when its verdict does.
 - **The ribbon** draws each column from a tone that was recorded in that column's quarter of a second, and never hides that the bow ran short or the tone broke, however briefly. Each kind of trouble has its own mark, and a louder tone is always thicker.
+- **The hair gauge's number** is the hair that's left toward the end that you called, rounded down to a whole meter.
 - **The score** follows from the grades, and is 100 only if every note is sweet. A score of 60 or more makes the next tune one level harder, up to the last, and a lower one doesn't. Watching earns no review.
 
-The proofs about the review and the ribbon stop at what they ask to have drawn. That it ends up on the screen, in the right place and with nothing over it, is only tested. So are the ribbon's colors, and the review's count of the notes that ran short.
+The proofs about the review, the ribbon and the hair gauge stop at what they ask to have drawn. That it ends up on the screen, in the right place and with nothing over it, is only tested. So are the ribbon's colors, and the review's count of the notes that ran short.
 
 ## What's checked as it runs
 Before any tune is offered, a fresh crew plays its bowing through, and has to get every note sweet with no pileup and no running short. It's proved that no tune skips this check, that the check asks for all three, and that you then get the same notes and the same fresh fiddle. That the composer always finds such a tune, and that a player who's a tenth of a second out can still play it, are only tested.
 
 ## What's only tested
-Besides what's named above: what each key and call asks for, the clock, the hints, the gauges, the picture of the crew, and the other screens.
+Besides what's named above: what each key and call asks for, the clock, the hints, the rest of the gauges, the picture of the crew, and the other screens.

@@ -3,7 +3,7 @@ import extra/tui { Frame, Style }
 import ./bow { bow_length }
 import ./note { fault_in }
 import ./order { Direction, max_pace, ticks_per_second }
-import ./paint { alarm, faint, meters, plain, seconds, strong, tone_name, tone_style }
+import ./paint { alarm, faint, plain, seconds, strong, tone_name, tone_style }
 import ./performance { Performance }
 import ./stroke { settled_tone }
 
@@ -86,7 +86,7 @@ fn draw_hair(edit frame: Frame, row: Int, shown: Performance) {
   frame.put(gauge_column, row, "hair ", faint)
   frame.append("█".repeat(filled), if is_low { alarm } else { plain })
   frame.append("░".repeat(bar_columns - filled), faint)
-  draw_reading(edit frame, meters(hair), direction)
+  draw_reading(edit frame, hair / 1000, direction)
   if speed > 0 {
     lasts = "lasts {seconds(hair / speed)} like this"
     frame.put(gauge_column + 5, row + 1, lasts, if is_low { alarm } else { faint })

@@ -83,7 +83,7 @@ test "the chart shows the order at once, and the gauges show what the bow really
   for text in ["[mf]", "tone silent", "30 m →"] { expect player.screen().contains(text) }
 
   player.press("", ticks: 50)
-  for text in ["tone mf", "26 m →", "lasts 12.9 s"] { expect player.screen().contains(text) }
+  for text in ["tone mf", "25 m →", "lasts 12.9 s"] { expect player.screen().contains(text) }
 }
 
 test "the tone gauge names what each order comes to" {
@@ -297,7 +297,7 @@ test "a terminal that can't keep up slows the tune down, and skips nothing" {
 test "the hair gauge counts toward the end that was called" {
   var player = Player.new()
   player.press("f", ticks: 107)
-  expect player.screen().contains(" 25 m →")
+  expect player.screen().contains(" 24 m →")
   player.press("r")
   expect player.screen().contains(" 5 m ←")
 }
