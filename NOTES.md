@@ -1,8 +1,7 @@
 # Notes
 
 ## Open questions about the spec
-- It names four calls, and none of them takes weight off the bow. So "press" is a switch: calling it again tells the crew to ease off.
-- It doesn't say whether the gaps between notes have to be silent. They aren't graded, so the player may use them to turn, or to haul the bow to a better place.
+None.
 
 ## Rules that must always hold
 1. The bow never travels beyond either end, whatever I call.
@@ -15,6 +14,8 @@
 8. The hair gauge's number is never more than the hair that's left.
 
 ## Other rules
+- "Press" is a switch: calling it again tells the crew to ease off.
+- The gaps between notes aren't graded, so the player may use them to turn, or to haul the bow to a better place.
 - A note is graded by its best unbroken stretch of clean tone, in which a loudness that's one step out counts half. It's sweet from 85% of the note, fair from 60% and rough from 30%, and otherwise lost. A note that ran short is fair at best.
 - A note is *split* if its clean tone stops and begins again within the note, and no unbroken stretch of clean tone, at whatever loudness, lasts 85% of it.
 - For a note that isn't sweet, the review names the first of these that applies. A fault's length is all of its time in the note added up, and a tie goes to the one that began first.
