@@ -12,6 +12,9 @@ None.
 6. Nobody falls over unless I reverse, and reversing never topples anyone when nobody is moving faster than a stroll, wherever the bow is.
 7. The review never calls a split note too soft or too loud, and says "broken by a turn" only if the bow moved both ways during that note.
 8. The hair gauge's number is never more than the hair that's left.
+9. A practice is the real tune. My calls give exactly the tones, falls and grades that they would in the whole tune, had the old fiddler called it until then. So following the hints is always flawless.
+10. A practice grades its three notes once each, and no others.
+11. Practicing never earns a level, and never changes which tune I'm on.
 
 ## Other rules
 - "Press" is a switch: calling it again tells the crew to ease off.
@@ -23,7 +26,7 @@ None.
   2. "broken by a turn", if the note is split and the bow really moved both ways during it. A call to reverse isn't enough.
   3. For any other split note, whichever of "fell silent", "scraped" and "whistled" lasted longest.
   4. The fault that lasted longest.
-- Sweet, fair and rough earn 3, 2 and 1 points, and the score is the percentage of the tune's points. A score of 60 makes the next tune one level harder. Any level can also be chosen from the menu.
+- Sweet, fair and rough earn 3, 2 and 1 points, and the score is the percentage of the points for what's being played. A score of 60 in a whole tune makes the next tune one level harder. Any level can also be chosen from the menu.
 - The next tune has the next seed, and 999999 is followed by 0.
 - The bow runs short when the crew pulls against its end. Resting there doesn't count. Running short between notes is marked on the review's chart, but costs no note anything.
 - The review's chart bends time a little, so that every note and every gap has columns of its own.
@@ -36,4 +39,10 @@ None.
 - A left or right arrow reverses only if it points against the standing order.
 - Hints are on at first in the first two levels. They show the tune's own bowing, and don't adapt to what the player has done.
 - Watching the old fiddler earns no review and no level. It ends at the menu, so watching from a review gives up that review's offer of the next tune.
+- Starting a practice gives up a paused tune, or a review's offer of the next tune.
+- A practice opens on the screen that the old fiddler would have left, with the ribbon and hints that have just gone by. Until the previous long note ends, the chart of orders and the tone gauge follow that note, though it gets no grade.
+- A practice shows the hints that are due before it ends, including those in its last second, and no later ones.
+- A practice's heading has the phrase's number in place of the tune's title, as there isn't room for both. The level and the seed still name the tune.
+- `t` also works in a practice's pause, and while the old fiddler plays a phrase. It does nothing in a review or on the menu. In a pause of the old fiddler's phrase, `a` starts the player's own practice of it.
+- A long note has begun, and so leaves the "long note" line, at the moment that its "had" is read.
 - The tune waits while the terminal is too small. On a terminal that can't keep up, it slows down and skips nothing.
