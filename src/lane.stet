@@ -3,9 +3,8 @@ import extra/tui { Frame, Style }
 import ./fiddle { Sample }
 import ./note { Note, Verdict }
 import ./order { Call, Order }
-import ./paint { alarm, dynamic_color, faint, grade_style, meters, screen_columns, tone_style }
+import ./paint { alarm, dynamic_color, faint, grade_style, hair_label, screen_columns, tone_style }
 import ./performance { Cue, Performance }
-import ./stroke { hair_needed }
 import ./tone { Dynamic }
 
 const ticks_per_column = 5
@@ -126,13 +125,12 @@ fn draw_note(edit frame: Frame, top: Int, wanted: Note, verdict: Verdict?, now: 
     frame.put(end - given.grade.name.size - 1, top, given.grade.name, grade_style(given.grade))
   } else {
     // The label waits at the line while its note is played, and the next note's may cover it.
-    hair = hair_needed(wanted).map(millimeters => "{meters(millimeters)}").join("/")
     frame.put(max(first, now_column) - 1, top, " {wanted.dynamic.name}", Style {
       ..style,
       bold: true,
     })
 
-    if first >= now_column { frame.append(" {hair}m", style) }
+    if first >= now_column { frame.append(" {hair_label(wanted)}m", style) }
   }
 }
 

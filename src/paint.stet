@@ -1,7 +1,8 @@
 // The colors and the words that several screens share.
 import extra/tui { Color, Frame, Style }
-import ./note { Grade }
+import ./note { Grade, Note }
 import ./order { ticks_per_second }
+import ./stroke { hair_needed }
 import ./tone { Dynamic, Tone }
 
 // Every screen is laid out for this size, and centered on a larger terminal.
@@ -48,6 +49,11 @@ pub fn tone_name(heard: Tone) -> Text {
 
 // Rounded to the nearest whole meter.
 pub fn meters(millimeters: Int) -> Int { (millimeters + 500) / 1000 }
+
+// The meters of hair on a note's label, such as "8/12" if two strokes can play it.
+pub fn hair_label(wanted: Note) -> Text {
+  hair_needed(wanted).map(millimeters => "{meters(millimeters)}").join("/")
+}
 
 // To a tenth of a second, rounded up so that a single tick still shows.
 pub fn seconds(ticks: Int) -> Text {

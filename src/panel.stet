@@ -1,10 +1,14 @@
-// The chart of what each order sounds like, and the gauges for the tone and the hair.
+// The chart of what each order sounds like, the gauges for the tone and the hair, and the label of
+// the long note that's coming.
 import extra/tui { Frame, Style }
 import ./bow { bow_length }
 import ./note { fault_in }
 import ./order { Direction, max_pace, ticks_per_second }
-import ./paint { alarm, faint, plain, seconds, strong, tone_name, tone_style }
+import ./paint {
+  alarm, dynamic_color, faint, hair_label, plain, seconds, strong, tone_name, tone_style,
+}
 import ./performance { Performance }
+import ./phrase { next_long_note }
 import ./stroke { settled_tone }
 
 const chart_column = 9
@@ -19,6 +23,7 @@ pub fn draw(edit frame: Frame, top: Int, shown: Performance) {
   draw_chart(edit frame, top, shown)
   draw_tone(edit frame, top, shown)
   draw_hair(edit frame, top + 1, shown)
+  draw_long_note(edit frame, top + 3, shown)
 }
 
 // The standing order is in brackets, and the orders that would play the current note are lit.
@@ -95,4 +100,13 @@ fn draw_hair(edit frame: Frame, row: Int, shown: Performance) {
 
 fn draw_reading(edit frame: Frame, number: Int, toward: Direction) {
   frame.append(" {number} m {if toward is :left { "←" } else { "→" }}", strong)
+}
+
+// It's often still off the screen when the player has to start saving for it.
+fn draw_long_note(edit frame: Frame, row: Int, shown: Performance) {
+  long = next_long_note(shown.notes, shown.now()) else return
+  frame.put(gauge_column, row, "long note: ", faint)
+  frame.append("{long.dynamic.name} {hair_label(long)}m", Style {
+    color: dynamic_color(long.dynamic),
+  })
 }

@@ -8,8 +8,8 @@ const left = "\x1b[D"
 // A player at a screen with no terminal.
 type Player { state: Game, session: ui.Session }
 
-fn Player.at_title() -> Player {
-  Player { state: Game.new(1), session: ui.Session.new((80, 24)) }
+fn Player.at_title(seed: Int = 1) -> Player {
+  Player { state: Game.new(seed), session: ui.Session.new((80, 24)) }
 }
 
 // A player at the start of the first tune.
@@ -341,4 +341,23 @@ test "the string takes the color of the tone" {
   var player = Player.new()
   player.press(keys, ticks: 40)
   expect player.frame().runs()[14].first_where(run => run.text == "╬")?.style.color == color
+}
+
+fn Player.long_note(edit self) -> Text { Text(@screen().lines()[22].trim()) }
+
+test "the next long note is shown until it begins, to a player or a watcher" {
+  var player = Player.at_title(seed: 0)
+  player.press(each("\r", "w"))
+  for (tick, text) in [
+    (0, "long note: mp 18m"),
+    (280, "long note: mp 18m"),
+    (284, "long note: mp 18m"),
+    (285, "long note: mf 8/12m"),
+    (300, "long note: mf 8/12m"),
+    (700, "long note: mf 8/12m"),
+    (720, ""),
+  ] {
+    player.press("", ticks: tick - player.state.performance.now())
+    expect player.long_note() == text
+  }
 }
