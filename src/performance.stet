@@ -1,8 +1,10 @@
-// One playing of a tune: what the fiddle did at each tick, and the grade of each note so far.
+// One playing of a tune, or of one phrase: what the fiddle did at each tick, and the grade of each
+// note so far. Ticks always count from the beginning of the tune.
 import ./bow { bow_length }
 import ./fiddle { Fiddle, Sample }
 import ./note { Grade, Note, Verdict, judge }
 import ./order { Call, ticks_per_second }
+import ./phrase { notes_per_phrase, phrase_count }
 import ./tone { tone_of }
 
 // Notes in the order that they're played, with none overlapping.
@@ -17,14 +19,24 @@ pub data Cue { tick: Size, call: Call }
 // The last grade stays on the screen for this long.
 const closing_ticks = ticks_per_second
 
+// A phrase is taken up this long before the previous one ends.
+const run_up_ticks = 3 * ticks_per_second
+
 pub type Performance {
+  // The notes that are graded.
   pub readonly notes: Melody,
+  // The tune's notes before those.
+  pub readonly earlier_notes: List<Note> = [],
+  // The ticks before this one were called by the old fiddler.
+  pub readonly start: Size = 0,
   pub readonly fiddle: Fiddle,
   pub readonly samples: List<Sample> = [],
   // One for each of the first few notes.
   pub readonly verdicts: List<Verdict> = [],
   pub readonly latest_cue: Cue? = none,
 }
+  claim @start <= @samples.size
+
   // A note has a verdict exactly when it has ended.
   claim @verdicts.size <= @notes.size
   claim every i in 0..@notes.size { (i < @verdicts.size) == (@notes[i].end <= @samples.size) }
@@ -67,6 +79,8 @@ pub type Performance {
   // No verdict is ever changed or taken back, and nor is anything that was played.
   claim every method {
     @notes == old @notes
+      and @earlier_notes == old @earlier_notes
+      and @start == old @start
       and @verdicts.size >= old @verdicts.size
       and @verdicts[..old @verdicts.size] == old @verdicts
       and @samples.size >= old @samples.size
@@ -82,6 +96,39 @@ pub fn Performance.new(take notes: Melody) -> Performance {
   claim result.notes == notes and result.samples.is_empty() and result.fiddle == Fiddle.new()
 
   Performance { notes, fiddle: Fiddle.new() }
+}
+
+// One phrase of a tune, which the bowing has played up to the moment that its practice starts.
+pub fn Performance.of_phrase(notes: Melody, bowing: [Cue], number: Int) -> Performance {
+  require 1 <= number <= phrase_count(notes)
+
+  // Its own three notes are still to be graded, and no others.
+  claim result.notes == notes[3 * number - 3..3 * number] and result.verdicts.is_empty()
+  claim result.earlier_notes == notes[..3 * number - 3]
+
+  // It starts with the tune, or 3 seconds before the previous phrase ends.
+  claim result.start == if number == 1 { 0 } else { notes[3 * number - 4].end - 60 }
+  claim result.samples.size == result.start
+
+  // The bow, the crew and the order are just as the bowing has them then.
+  claim result.fiddle == replayed(bowing, result.start) and is_played_by(result.samples, bowing)
+
+  first = (number - 1) * notes_per_phrase
+  start: Size = if first == 0 { 0 } else { notes[first - 1].end - run_up_ticks }
+  var performance = Performance {
+    notes: copy notes[first..first + notes_per_phrase],
+    earlier_notes: copy notes[..first],
+    fiddle: Fiddle.new(),
+  }
+
+  while performance.now() < start {
+    invariant performance.fiddle == replayed(bowing, performance.samples.size)
+
+    performance.follow(bowing)
+  }
+
+  performance.start = start
+  performance
 }
 
 // The number of ticks that have been played.
@@ -141,6 +188,13 @@ pub spec fn replayed(bowing: [Cue], ticks: Int) -> Fiddle {
   after_cues(replayed(bowing, ticks - 1), bowing, ticks - 1).after_step().0
 }
 
+// Each sample is what the bowing really plays at that tick.
+pub spec fn is_played_by(samples: [Sample], bowing: [Cue]) -> Bool {
+  every tick, sample in samples {
+    sample == after_cues(replayed(bowing, tick), bowing, tick).after_step().1
+  }
+}
+
 // Makes the calls that the bowing has for this tick, and then plays the tick.
 pub fn Performance.follow(edit self, bowing: [Cue]) {
   claim @fiddle == after_cues(old @fiddle, bowing, old @samples.size).after_step().0
@@ -165,7 +219,7 @@ pub spec fn points_for(grade: Grade) -> Int {
   }
 }
 
-// The points so far, as a percentage of those for the whole tune.
+// The points so far, as a percentage of those for all of its notes.
 pub fn Performance.score(self) -> Int {
   claim result == 100 * @verdicts.sum(verdict => points_for(verdict.grade)) / (3 * @notes.size)
   claim 0 <= result <= 100
@@ -177,7 +231,7 @@ pub fn Performance.score(self) -> Int {
 
 pub fn Performance.falls(self) -> Int { @samples.sum(sample => sample.falls) }
 
-// Plays a whole tune by a bowing.
+// Plays from the beginning of the tune by a bowing, and grades these notes.
 pub fn rehearse(notes: Melody, bowing: [Cue]) -> Performance {
   claim result.notes == notes and result.verdicts.size == notes.size
 

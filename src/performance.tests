@@ -1,4 +1,6 @@
+import ./level { Level }
 import ./note { Fault }
+import ./tune { Seed, Tune }
 
 const sweet = Verdict { grade: :sweet, fault: none }
 
@@ -77,5 +79,47 @@ test "a performance records what a fiddle of its own does with the same calls" (
       performance.step()
       expect performance.latest_sample() == alone.step()
     }
+  }
+}
+
+test "a phrase starts with the tune, or 3 seconds before the previous one ends" {
+  (level, seed, number, start, ticks) = each(
+    (Level.barn, 0, 1, 0, 485),
+    (Level.barn, 0, 2, 405, 410),
+    (Level.royal, 4242, 5, 1620, 560),
+  )
+  composed = Tune.compose(level, seed)
+  practice = Performance.of_phrase(composed.notes, composed.bowing, number)
+  expect practice.now() == start and practice.duration() - start == ticks
+}
+
+test "a phrase plays just as the whole tune does, if the old fiddler called it until then" (
+  level: Level,
+  seed: Seed,
+  choice: u8,
+  steps: List<(Call, u8)>,
+) {
+  composed = Tune.compose(level, seed)
+  number = 1 + choice % level.phrases
+  var practice = Performance.of_phrase(composed.notes, composed.bowing, number)
+  var calls = List<Cue>(), tick = practice.start
+  for (call, pause) in steps {
+    calls.push(Cue { tick, call })
+    tick += pause
+  }
+
+  whole = rehearse(composed.notes, composed.bowing.filter(cue => cue.tick < practice.start) + calls)
+  while not practice.is_over() { practice.follow(calls) }
+  expect practice.samples == whole.samples[..composed.notes[3 * number - 1].end + 20]
+  expect practice.verdicts == whole.verdicts[3 * number - 3..3 * number]
+}
+
+test "following the hints plays every phrase flawlessly" (level: Level, seed: Seed) {
+  composed = Tune.compose(level, seed)
+  for number in 1..=level.phrases {
+    var practice = Performance.of_phrase(composed.notes, composed.bowing, number)
+    while not practice.is_over() { practice.follow(composed.bowing) }
+    expect practice.verdicts == [sweet, sweet, sweet] and practice.score() == 100
+    expect practice.falls() == 0 and not practice.samples.any(sample => sample.is_short)
   }
 }

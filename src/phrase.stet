@@ -3,6 +3,9 @@ import ./note { Note }
 
 pub const notes_per_phrase = 3
 
+// Phrases are numbered from 1 up to this.
+pub fn phrase_count(notes: [Note]) -> Int { notes.size / notes_per_phrase }
+
 // The first long note that hasn't begun once that many ticks have been played.
 pub fn next_long_note(notes: [Note], now: Int) -> Note? {
   claim (result is none) == every i in 0..notes.size { i % 3 != 2 or notes[i].start <= now }
