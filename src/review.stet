@@ -1,4 +1,4 @@
-// The screen after a tune: a chart of the bow's journey, and a line for each note.
+// The screen after a tune or a phrase: a chart of the bow's journey, and a line for each note.
 import extra/tui { Frame, Style }
 import ./bow { bow_length }
 import ./fiddle { Sample }
@@ -17,43 +17,53 @@ const list_rows = 8
 const dot_bits: [[u32; 2]; 4] = [[0x01, 0x08], [0x02, 0x10], [0x04, 0x20], [0x40, 0x80]]
 const blank_braille: u32 = 0x2800
 
-// `model` is the tune as its own bowing plays it.
+// `model` is the same notes as the tune's own bowing plays them.
 pub fn draw(edit frame: Frame, played: Performance, model: Performance) {
   // What's marked and listed is the player's performance, and each note has its own verdict.
-  claim draw_mishaps(samples: played.samples) called
-  claim before draw_mishaps(_, _, samples) { samples == played.samples }
+  claim draw_mishaps(samples: played.samples[played.start..]) called
+  claim before draw_mishaps(_, _, samples) { samples == played.samples[played.start..] }
   claim every graded in 0..played.verdicts.size { draw_entry(index: graded) called }
-  claim before draw_entry(_, index, wanted, verdict, _) {
+  claim before draw_entry(_, index, number, wanted, verdict, _) {
     index < played.verdicts.size
+      and number == played.earlier_notes.size + index + 1
       and wanted == played.notes[index]
       and verdict == played.verdicts[index]
   }
 
   // The marks and the notes' numbers go on the same axis, which is made from these notes.
-  claim before draw_mishaps(_, used, _) { used == Timeline.new(played.notes, played.duration()) }
-  claim every graded in 0..played.verdicts.size { draw_span(index: graded) called }
-  claim before draw_span(_, index, span, _) {
-    Timeline.new(played.notes, played.duration()).spans.get(index) == span
+  claim before draw_mishaps(_, used, _) {
+    used == Timeline.new(played.notes, played.duration(), played.start)
   }
 
-  axis = Timeline.new(played.notes, played.duration())
+  claim every graded in 0..played.verdicts.size {
+    draw_span(number: played.earlier_notes.size + graded + 1) called
+  }
+
+  claim before draw_span(_, number, span, _) {
+    Timeline.new(played.notes, played.duration(), played.start).spans
+        .get(number - played.earlier_notes.size - 1)
+      == span
+  }
+
+  axis = Timeline.new(played.notes, played.duration(), played.start)
   frame.put(1, 1, summary(played), plain)
   frame.put(1, chart_top, "{bow_length / 1000} m ┐", faint)
   for row in 1..chart_rows - 1 { frame.put(chart_left - 1, chart_top + row, "│", faint) }
   frame.put(2, chart_top + chart_rows - 1, "0 m ┘", faint)
 
-  draw_journey(edit frame, axis, model.samples, _ => faint)
-  draw_journey(edit frame, axis, played.samples, sample => Style {
+  draw_journey(edit frame, axis, model.samples[played.start..], _ => faint)
+  draw_journey(edit frame, axis, played.samples[played.start..], sample => Style {
     ..tone_style(sample.tone),
     bold: true,
     dim: false,
   })
 
-  draw_mishaps(edit frame, axis, played.samples)
+  draw_mishaps(edit frame, axis, played.samples[played.start..])
   draw_legend(edit frame, chart_top + chart_rows + 2)
   for index, verdict in played.verdicts {
-    draw_span(edit frame, index, axis.spans[index], verdict)
-    draw_entry(edit frame, index, played.notes[index], verdict, played.samples)
+    number = played.earlier_notes.size + index + 1
+    draw_span(edit frame, number, axis.spans[index], verdict)
+    draw_entry(edit frame, index, number, played.notes[index], verdict, played.samples)
   }
 }
 
@@ -151,12 +161,19 @@ fn draw_legend(edit frame: Frame, row: Int) {
 }
 
 // Shows when the note was, under the chart.
-fn draw_span(edit frame: Frame, index: Size, span: Span, verdict: Verdict) {
-  label = "{index + 1}".pad_end(span.right - span.left, '-')
+fn draw_span(edit frame: Frame, number: Int, span: Span, verdict: Verdict) {
+  label = "{number}".pad_end(span.right - span.left, '-')
   frame.put(chart_left + span.left, chart_top + chart_rows + 1, label, grade_style(verdict.grade))
 }
 
-fn draw_entry(edit frame: Frame, index: Size, wanted: Note, verdict: Verdict, samples: [Sample]) {
+fn draw_entry(
+  edit frame: Frame,
+  index: Size,
+  number: Int,
+  wanted: Note,
+  verdict: Verdict,
+  samples: [Sample],
+) {
   claim (Frame.append(text: "ran short") called) == (verdict.fault == :ran_short)
   claim (Frame.append(text: "broken by a turn") called) == (verdict.fault == :turned)
   claim (Frame.append(text: "too soft") called) == (verdict.fault == :too_soft)
@@ -165,7 +182,7 @@ fn draw_entry(edit frame: Frame, index: Size, wanted: Note, verdict: Verdict, sa
   frame.put(
     1 + 39 * (index / list_rows),
     list_top + index % list_rows,
-    "{index + 1} ".pad_start(3),
+    "{number} ".pad_start(3),
     faint,
   )
   frame.append(wanted.dynamic.name.pad_end(3), Style { color: dynamic_color(wanted.dynamic) })

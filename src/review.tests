@@ -224,3 +224,65 @@ test "running short is named before a turn" {
 test "a turn that leaves most of the note unbroken isn't named" {
   expect long_note_line(4, [(290, :reverse)]) == "  3 mp rough too soft"
 }
+
+// Practices a phrase by calls whose ticks count from its start.
+fn practice_of(composed: Tune, number: Int, calls: [Cue]) -> Performance {
+  var played = Performance.of_phrase(composed.notes, composed.bowing, number)
+  bowing = calls.map(cue => Cue { ..cue, tick: played.start + cue.tick })
+  while not played.is_over() { played.follow(bowing) }
+  played
+}
+
+fn practice_review_of(composed: Tune, played: Performance) -> List<Text> {
+  var frame = Frame.new((80, 24))
+  draw(edit frame, played, rehearse(played.notes, composed.bowing))
+  frame.text().lines().map(line => Text(line.trim_end()))
+}
+
+test "a practice's chart is marked in its own time, over the tune's numbers" (
+  level: Level,
+  seed: Seed,
+  choice: u8,
+) {
+  composed = Tune.compose(level, seed)
+  number = 1 + choice % level.phrases
+  var rng = random.new(seed)
+  calls = List.filled_by(20, _ => Cue { tick: rng.below(400), call: Call.all[rng.below(4)] })
+  played = practice_of(composed, number, calls)
+  lines = practice_review_of(composed, played)
+  expect numbers_in(lines) == "{3 * number - 2} {3 * number - 1} {3 * number}"
+
+  edges = played.notes.flat_map(wanted => [Int(wanted.start), wanted.end])
+  ticks = [Int(played.start)] + edges + [played.now()]
+  columns = [7] + note_edges_in(lines) + [79]
+  expect columns.size == ticks.size
+
+  for i in 1..ticks.size {
+    even_column = 7 + (ticks[i] - played.start) * 72 / (played.now() - played.start)
+    expect (columns[i] - even_column).abs() <= 1
+    for (row, position) in [(2, 30_000), (11, 0)] {
+      expect lines[row].pad_end(80).char_list()[columns[i - 1]..columns[i]].has('×')
+        == played.samples[ticks[i - 1]..ticks[i]].any(
+          tick => tick.is_short and tick.position == position
+        )
+    }
+  }
+}
+
+test "the old fiddler's line is for the practice's own time" {
+  composed = Tune.compose(:barn, 0)
+  hints =
+    composed.bowing.filter(cue => cue.tick >= 405).map(cue => Cue { ..cue, tick: cue.tick - 405 })
+  followed = practice_review_of(composed, practice_of(composed, 2, hints))
+
+  // A player who follows the hints covers that line, so no second line shows.
+  for column in 7..79 {
+    dotted = followed[3..11].count(line => line.pad_end(80).char_list()[column] != ' ')
+    expect dotted is 1 | 2
+  }
+
+  // It still shows when the player has gone off to the far end, and it finishes at 24 m.
+  strayed = practice_review_of(composed, practice_of(composed, 2, []))
+  expect strayed[3].ends_with("⠉".repeat(40)) and strayed[4].char_count() == 79
+  expect strayed[5..11] == followed[5..11]
+}

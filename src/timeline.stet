@@ -29,21 +29,28 @@ pub type Timeline { pub readonly spans: List<Span>, pub readonly ticks: Int }
     }
   }
 
-pub fn Timeline.new(notes: Melody, ticks: Size) -> Timeline {
-  require notes.size * note_and_gap_columns < chart_columns, notes[notes.size - 1].end < ticks
-  claim result.ticks == ticks and result.spans.size == notes.size
-  claim every i, span in result.spans { span.start == notes[i].start and span.end == notes[i].end }
+// The axis covers the tune's ticks from `from` up to `to`, and counts its own ticks from 0.
+pub fn Timeline.new(notes: Melody, to: Size, from: Size = 0) -> Timeline {
+  require notes.size * note_and_gap_columns < chart_columns
+  require from <= notes[0].start, notes[notes.size - 1].end < to
+  claim result.ticks == to - from and result.spans.size == notes.size
+  claim every i, span in result.spans {
+    span.start == notes[i].start - from and span.end == notes[i].end - from
+  }
 
+  ticks = to - from
   var spans = List<Span>(), previous = Span { start: 0, end: 0, left: 0, right: 0 }
   for index, next in notes {
-    // A note is where it would be on an even axis, unless its neighbors need the room.
-    min_left = previous.right + min(next.start - previous.end, 1)
-    max_left = chart_columns - (notes.size - index) * note_and_gap_columns
-    left = (next.start * chart_columns / ticks).clamp(min_left, max_left)
-    right =
-      (next.end * chart_columns / ticks).clamp(left + min_note_columns, max_left + min_note_columns)
+    (start, end) = (next.start - from, next.end - from)
 
-    previous = Span { start: next.start, end: next.end, left, right }
+    // A note is where it would be on an even axis, unless its neighbors need the room.
+    min_left = previous.right + min(start - previous.end, 1)
+    max_left = chart_columns - (notes.size - index) * note_and_gap_columns
+    left = (start * chart_columns / ticks).clamp(min_left, max_left)
+    right =
+      (end * chart_columns / ticks).clamp(left + min_note_columns, max_left + min_note_columns)
+
+    previous = Span { start, end, left, right }
     spans.push(previous)
   }
 

@@ -12,6 +12,11 @@ test "notes that have room are where an even axis would put them" {
   for tick in 0..720 { expect axis.half_column_of(tick) == tick / 5 }
 }
 
+test "an axis that starts partway through a tune spreads just its own time" {
+  axis = Timeline.new([Note { start: 1100, end: 1200, dynamic: :p }], to: 1720, from: 1000)
+  expect axis.ticks == 720 and axis.spans == [Span { start: 100, end: 200, left: 10, right: 20 }]
+}
+
 test "notes that are crowded at either end of a tune are spread out" {
   (start, lefts) = each((1, [1, 4, 7]), (7190, [63, 66, 69]))
   notes = List.filled_by(3, i => Note { start: start + 2 * i, end: start + 2 * i + 1, dynamic: :p })
