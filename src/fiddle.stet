@@ -7,6 +7,8 @@ import ./tone { Speed, Tone, tone_of }
 // What happened in one tick.
 pub data Sample {
   tone: Tone = :silent,
+  // The hair that was left beforehand, toward the end that had been called.
+  hair_before: Int = 0,
   // Where the bow was afterward.
   position: Int = 0,
   // How far it really went, to the right.
@@ -38,6 +40,7 @@ pub fn Fiddle.call(edit self, call: Call) {
 pub fn Fiddle.step(edit self) -> Sample {
   claim result.position == @bow.position and 0 <= result.position <= bow_length
   claim result.travel == @bow.position - old @bow.position
+  claim result.hair_before == (old @bow).hair_left(old @crew.order.direction)
 
   // The tone comes from how far the bow really went, and from the weight that's really on it.
   claim result.tone == tone_of((@bow.position - old @bow.position).abs(), @crew.pressure())
@@ -68,6 +71,7 @@ pub fn Fiddle.step(edit self) -> Sample {
   // Nobody falls in a steady crew, and the end of the bow doesn't unsteady it.
   claim if (old @crew).is_steady() { result.falls == 0 and @crew.is_steady() }
 
+  hair_before = @bow.hair_left(@crew.order.direction)
   falls = @crew.step()
   pull = @crew.pull()
   travel = @bow.haul(pull)
@@ -76,7 +80,7 @@ pub fn Fiddle.step(edit self) -> Sample {
 
   speed: Speed = travel.abs()
   tone = tone_of(speed, @crew.pressure())
-  Sample { tone, position: @bow.position, travel, is_short, falls }
+  Sample { tone, hair_before, position: @bow.position, travel, is_short, falls }
 }
 
 // These two let a claim say exactly what a call and a step do.

@@ -3,7 +3,9 @@ import extra/tui { Frame, Style }
 import ./bow { bow_length }
 import ./fiddle { Sample }
 import ./note { Note, Verdict }
-import ./paint { alarm, dynamic_color, faint, grade_style, plain, seconds, strong, tone_style }
+import ./paint {
+  alarm, dynamic_color, faint, grade_style, hair_label, meters, plain, seconds, strong, tone_style,
+}
 import ./performance { Performance }
 import ./timeline { Span, Timeline }
 
@@ -12,20 +14,26 @@ const chart_top = 3
 const chart_rows = 8
 const list_top = 15
 const list_rows = 8
+const needs_column = 36
+const had_column = 52
 
 // A braille character is a grid of dots, two across and four down. These are their bits.
 const dot_bits: [[u32; 2]; 4] = [[0x01, 0x08], [0x02, 0x10], [0x04, 0x20], [0x40, 0x80]]
 const blank_braille: u32 = 0x2800
 
 // `model` is the same notes as the tune's own bowing plays them.
-pub fn draw(edit frame: Frame, played: Performance, model: Performance) {
+pub fn draw(edit frame: Frame, played: Performance, model: Performance, is_practice: Bool = false) {
   // What's marked and listed is the player's performance, and each note has its own verdict.
   claim draw_mishaps(samples: played.samples[played.start..]) called
   claim before draw_mishaps(_, _, samples) { samples == played.samples[played.start..] }
-  claim every graded in 0..played.verdicts.size { draw_entry(index: graded) called }
-  claim before draw_entry(_, index, number, wanted, verdict, _) {
-    index < played.verdicts.size
-      and number == played.earlier_notes.size + index + 1
+  claim every graded in 0..played.verdicts.size {
+    draw_entry(number: played.earlier_notes.size + graded + 1) called
+  }
+
+  claim before draw_entry(_, line, number, wanted, verdict, _) {
+    index = number - played.earlier_notes.size - 1
+    0 <= index < played.verdicts.size
+      and line == (if is_practice { 2 * index } else { index })
       and wanted == played.notes[index]
       and verdict == played.verdicts[index]
   }
@@ -63,7 +71,13 @@ pub fn draw(edit frame: Frame, played: Performance, model: Performance) {
   for index, verdict in played.verdicts {
     number = played.earlier_notes.size + index + 1
     draw_span(edit frame, number, axis.spans[index], verdict)
-    draw_entry(edit frame, index, number, played.notes[index], verdict, played.samples)
+
+    // A practice's entries have two lines each.
+    line = if is_practice { 2 * index } else { index }
+    draw_entry(edit frame, line, number, played.notes[index], verdict, played.samples)
+    if is_practice {
+      draw_budget(edit frame, list_top + line, played.notes[index], played, model)
+    }
   }
 }
 
@@ -168,7 +182,7 @@ fn draw_span(edit frame: Frame, number: Int, span: Span, verdict: Verdict) {
 
 fn draw_entry(
   edit frame: Frame,
-  index: Size,
+  line: Size,
   number: Int,
   wanted: Note,
   verdict: Verdict,
@@ -180,8 +194,8 @@ fn draw_entry(
   claim (Frame.append(text: "too loud") called) == (verdict.fault == :too_loud)
 
   frame.put(
-    1 + 39 * (index / list_rows),
-    list_top + index % list_rows,
+    1 + 39 * (line / list_rows),
+    list_top + line % list_rows,
     "{number} ".pad_start(3),
     faint,
   )
@@ -192,4 +206,34 @@ fn draw_entry(
   frame.append(fault.description, if fault is :ran_short { alarm } else { plain })
   short_ticks = samples[wanted.start..wanted.end].count(sample => sample.is_short)
   if short_ticks > 0 { frame.append(" for {seconds(short_ticks)}", plain) }
+}
+
+// Where a note's hair went, with the old fiddler's figures under the player's.
+fn draw_budget(edit frame: Frame, row: Int, wanted: Note, played: Performance, model: Performance) {
+  frame.put(needs_column, row, "needs {hair_label(wanted)} m", plain)
+  draw_spending(edit frame, row, played.samples[wanted.start..wanted.end], plain)
+  frame.put(needs_column, row + 1, "old fiddler", faint)
+  draw_spending(edit frame, row + 1, model.samples[wanted.start..wanted.end], faint)
+}
+
+fn draw_spending(edit frame: Frame, row: Int, samples: [Sample], style: Style) {
+  had = "had {meters_had(samples)} m".pad_end(11)
+  frame.put(had_column, row, "{had}used {meters_used(samples)} m", style)
+}
+
+// The hair gauge's number as a note began, given the samples of its ticks.
+fn meters_had(samples: [Sample]) -> Int {
+  require not samples.is_empty()
+  claim if samples[0].hair_before >= 0 {
+    1000 * result <= samples[0].hair_before < 1000 * (result + 1)
+  }
+
+  samples[0].hair_before / 1000
+}
+
+fn meters_used(samples: [Sample]) -> Int {
+  // It's both ways added up, to the nearest meter, with halves going up.
+  claim -500 <= samples.sum(sample => max(sample.travel, -sample.travel)) - 1000 * result < 500
+
+  meters(samples.sum(sample => sample.travel.abs()))
 }

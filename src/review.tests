@@ -235,7 +235,7 @@ fn practice_of(composed: Tune, number: Int, calls: [Cue]) -> Performance {
 
 fn practice_review_of(composed: Tune, played: Performance) -> List<Text> {
   var frame = Frame.new((80, 24))
-  draw(edit frame, played, rehearse(played.notes, composed.bowing))
+  draw(edit frame, played, rehearse(played.notes, composed.bowing), is_practice: true)
   frame.text().lines().map(line => Text(line.trim_end()))
 }
 
@@ -285,4 +285,33 @@ test "the old fiddler's line is for the practice's own time" {
   strayed = practice_review_of(composed, practice_of(composed, 2, []))
   expect strayed[3].ends_with("⠉".repeat(40)) and strayed[4].char_count() == 79
   expect strayed[5..11] == followed[5..11]
+}
+
+test "a practice's entry has the hair that the note needs, and what each player had and used" {
+  composed = Tune.compose(:barn, 0)
+  expect practice_review_of(composed, practice_of(composed, 2, []))[15..22] == [
+    "  4 mf lost  ran short for 3.0 s    needs 6/9 m     had 0 m    used 0 m",
+    "                                    old fiddler     had 21 m   used 9 m",
+    "  5 mp lost  ran short for 2.0 s    needs 4 m       had 0 m    used 0 m",
+    "                                    old fiddler     had 10 m   used 4 m",
+    "  6 mf lost  ran short for 4.0 s    needs 8/12 m    had 0 m    used 0 m",
+    "                                    old fiddler     had 20 m   used 12 m",
+    "",
+  ]
+}
+
+test "a call at the very moment that a note begins counts toward what it had" {
+  composed = Tune.compose(:barn, 0)
+  (delay, had) = each((-1, "had 0 m "), (0, "had 0 m "), (1, "had 30 m "))
+  played = practice_of(composed, 1, [Cue { tick: composed.notes[0].start + delay, call: :reverse }])
+  expect practice_review_of(composed, played)[15].contains(had)
+}
+
+test "what was had rounds down, and what was used counts both ways and rounds halves up" {
+  expect meters_had([Sample { hair_before: 9999 }, Sample { hair_before: 10_000 }]) == 9
+  expect meters_had([Sample { hair_before: 10_000 }, Sample { hair_before: 9999 }]) == 10
+
+  out = List.filled(10, Sample { travel: 140 })
+  expect meters_used(out + [Sample { travel: -99 }]) == 1
+  expect meters_used(out + [Sample { travel: -100 }]) == 2
 }
