@@ -55,16 +55,18 @@ pub fn draw(edit frame: Frame, top: Int, shown: Performance) {
 
   bottom = top + band_rows
   for row in top + 1..=bottom { frame.put(now_column, row, "│", faint) }
+  for earlier in shown.earlier_notes { draw_note(edit frame, top, earlier, none, shown.now()) }
   for index, wanted in shown.notes {
     draw_note(edit frame, top, wanted, shown.verdicts.get(index), shown.now())
   }
 
+  melody = shown.earlier_notes + shown.notes
   for column in 0..now_column {
     start = (shown.now() / ticks_per_column + column - now_column) * ticks_per_column
     if start < 0 { continue }
 
     end = start + ticks_per_column
-    middle = lowest_middle + pitch_at(shown.notes, end - 1)
+    middle = lowest_middle + pitch_at(melody, end - 1)
     draw_ribbon(edit frame, column, bottom, middle, sample_to_show(shown.samples[start..end]))
   }
 }
@@ -123,7 +125,7 @@ fn draw_note(edit frame: Frame, top: Int, wanted: Note, verdict: Verdict?, now: 
 
   if verdict is some(given) {
     frame.put(end - given.grade.name.size - 1, top, given.grade.name, grade_style(given.grade))
-  } else {
+  } else if now < wanted.end {
     // The label waits at the line while its note is played, and the next note's may cover it.
     frame.put(max(first, now_column) - 1, top, " {wanted.dynamic.name}", Style {
       ..style,

@@ -1,4 +1,5 @@
 import extra/tui { Color }
+import ./tune { Tune }
 
 // Returns the lane partway through three notes, after these calls were made at the start.
 fn lane_after(calls: [Call], ticks: Int) -> List<Text> {
@@ -9,10 +10,7 @@ fn lane_after(calls: [Call], ticks: Int) -> List<Text> {
   ])
   for call in calls { shown.call(call) }
   for _ in 0..ticks { shown.step() }
-
-  var frame = Frame.new((80, 8))
-  draw(edit frame, 0, shown)
-  frame.text().lines().map(line => Text(line.trim_end()))
+  lane_of(shown)
 }
 
 test "the ribbon follows the melody, and leaves a shadow where it's too thin" {
@@ -129,4 +127,35 @@ test "a column has a × if the bow ran short in it, and a band only if the tone 
     expect (band_in(frame, 20 - age).0 > 0)
       == ticks.all(tick => tick.tone is :clean(_) and not tick.is_short)
   }
+}
+
+fn lane_of(shown: Performance) -> List<Text> {
+  var frame = Frame.new((80, 8))
+  draw(edit frame, 0, shown)
+  frame.text().lines().map(line => Text(line.trim_end()))
+}
+
+test "the long note that's ending is drawn as in the whole tune, but gets no grade" {
+  composed = Tune.compose(:barn, 0)
+  var practice = Performance.of_phrase(composed.notes, composed.bowing, 2)
+  var whole = Performance.new(composed.notes)
+  for _ in 0..practice.start { whole.follow(composed.bowing) }
+  expect lane_of(practice) == lane_of(whole) and practice.current_note() == composed.notes[2]
+
+  for _ in 0..60 {
+    practice.follow(composed.bowing)
+    whole.follow(composed.bowing)
+  }
+
+  expect practice.current_note() == composed.notes[3] and lane_of(whole)[0].contains("sweet")
+  expect lane_of(practice)[0] == lane_of(whole)[0].replace("sweet", "     ")
+  expect lane_of(practice)[1..] == lane_of(whole)[1..]
+}
+
+test "a later phrase's notes aren't drawn" {
+  composed = Tune.compose(:barn, 0)
+  var practice = Performance.of_phrase(composed.notes, composed.bowing, 1)
+  for _ in 0..composed.notes[2].end { practice.follow(composed.bowing) }
+  expect lane_of(practice)[0].trim() == "sweet"
+  expect lane_of(practice)[1..].all(line => line.ends_with("│"))
 }

@@ -154,7 +154,9 @@ pub fn Performance.latest_sample(self) -> Sample {
 }
 
 // The note that's sounding, or else the one that's coming.
-pub fn Performance.current_note(self) -> Note? { @notes.get(@verdicts.size) }
+pub fn Performance.current_note(self) -> Note? {
+  @earlier_notes.first_where(earlier => @now() < earlier.end) else @notes.get(@verdicts.size)
+}
 
 pub fn Performance.call(edit self, call: Call) {
   claim @fiddle == (old @fiddle).after_call(call) and @samples == old @samples
@@ -168,7 +170,7 @@ pub fn Performance.step(edit self) {
   claim @fiddle == (old @fiddle).after_step().0
   claim @samples == old @samples + [(old @fiddle).after_step().1]
 
-  ending = @current_note()
+  ending = @notes.get(@verdicts.size)
   @samples.push(@fiddle.step())
   if ending is some(last) and last.end == @samples.size {
     @verdicts.push(judge(last.dynamic, @samples[last.start..last.end]))
