@@ -2,7 +2,8 @@
 import ./fiddle { Fiddle }
 import ./level { Level }
 import ./order { Call }
-import ./performance { Performance }
+import ./performance { Performance, is_played_by, replayed }
+import ./phrase { phrase_count }
 import ./tune { Seed, Tune, seed_count }
 
 // The score that earns a place at the next level.
@@ -14,6 +15,8 @@ pub type Game {
   pub readonly tune: Tune,
   pub readonly performance: Performance,
   pub readonly stage: Stage = :title,
+  // The number of the phrase that's being practiced or watched, or none for the whole tune.
+  pub readonly phrase: Int? = none,
   // The tune's own bowing is making the calls, and not the player.
   pub readonly is_watching: Bool = false,
   pub readonly shows_hints: Bool = true,
@@ -25,7 +28,14 @@ pub type Game {
   claim if @stage is :review { not @is_watching }
 
   // The notes that are played are those of the tune, which is known to be playable.
-  claim if @stage is not :title { @performance.notes == @tune.notes }
+  claim if @stage is not :title and @phrase is none { @performance.notes == @tune.notes }
+
+  // A practice has its phrase's three notes and no others, and it's over by the menu.
+  claim if @phrase is some(number) {
+    @stage is not :title
+      and 3 <= 3 * number <= @tune.notes.size
+      and @performance.notes == @tune.notes[3 * number - 3..3 * number]
+  }
 
 pub fn Game.new(seed: Seed) -> Game {
   first = Tune.compose(:barn, seed)
@@ -43,11 +53,15 @@ fn Game.choose_tune(edit self, chosen: Level, seed: Seed) {
   if chosen != @tune.level { @shows_hints = chosen is :barn | :market }
   @tune = Tune.compose(chosen, seed)
   @stage = :title
+  @phrase = none
 }
 
 pub fn Game.toggle_hints(edit self) { @shows_hints = not @shows_hints }
 
-pub fn Game.leave_tune(edit self) { @stage = :title }
+pub fn Game.leave_tune(edit self) {
+  @stage = :title
+  @phrase = none
+}
 
 pub fn Game.pause(edit self) {
   if @stage is :playing { @stage = :paused }
@@ -59,18 +73,51 @@ pub fn Game.resume(edit self) {
 
 // Plays the current tune from its beginning.
 pub fn Game.start(edit self) {
-  claim @stage is :playing and @tune == old @tune
+  claim @stage is :playing and @tune == old @tune and @phrase is none
 
   // The fiddle is as fresh as the one on which the tune was checked.
   claim @performance.samples.is_empty() and @performance.fiddle == Fiddle.new()
 
   @performance = Performance.new(@tune.notes)
   @stage = :playing
+  @phrase = none
   @is_watching = false
 }
 
+// Plays one phrase of the current tune, if it has one with that number.
+pub fn Game.practice(edit self, number: Int) {
+  claim @tune == old @tune
+
+  // The player takes over the tune just as its own bowing has played it until then.
+  claim if 3 <= 3 * number <= @tune.notes.size {
+    @stage is :playing
+      and @phrase == number
+      and not @is_watching
+      and @performance.verdicts.is_empty()
+      and @performance.samples.size
+        == (if number == 1 { 0 } else { @tune.notes[3 * number - 4].end - 60 })
+      and @performance.fiddle == replayed(@tune.bowing, @performance.samples.size)
+      and is_played_by(@performance.samples, @tune.bowing)
+  } else {
+    self == old self
+  }
+
+  if not (1 <= number <= phrase_count(@tune.notes)) { return }
+  @performance = Performance.of_phrase(@tune.notes, @tune.bowing, number)
+  @stage = :playing
+  @phrase = number
+  @is_watching = false
+}
+
+// Plays the same phrase afresh, or else the whole tune.
+pub fn Game.restart(edit self) {
+  claim @stage is :playing and @tune == old @tune and @phrase == old @phrase
+
+  if @phrase is some(number) { @practice(number) } else { @start() }
+}
+
 pub fn Game.watch(edit self) {
-  @start()
+  @restart()
   @is_watching = true
 }
 
@@ -100,7 +147,7 @@ pub fn Game.tick(edit self) {
 
   // Watching earns no review, and so no place at the next level.
   if @performance.is_over() {
-    @stage = if @is_watching { :title } else { :review }
+    if @is_watching { @leave_tune() } else { @stage = :review }
   }
 }
 
@@ -114,6 +161,8 @@ pub fn Game.next_level(self) -> Level {
 }
 
 pub fn Game.start_next_tune(edit self) {
+  // A practice earns no level and no next tune.
+  proved require @phrase is none
   claim @stage is :playing and @tune.level == (old self).next_level()
   claim @tune.seed == if old @tune.seed == 999_999 { 0 } else { old @tune.seed + 1 }
 

@@ -65,10 +65,10 @@ pub fn put_centered(edit frame: Frame, row: Int, text: Str, style: Style) {
   frame.put((screen_columns - text.char_count()) / 2, row, text, style)
 }
 
-// Lists keys along the bottom row. Each entry of `help` is a key and what it does, and there are
+// Lists keys along a row. Each entry of `help` is a key and what it does, and there are
 // two spaces between entries.
-pub fn put_keys(edit frame: Frame, help: Str) {
-  frame.put(1, screen_rows - 1, "", plain)
+pub fn put_keys(edit frame: Frame, row: Int, help: Str) {
+  frame.put(1, row, "", plain)
   for entry in help.split_text("  ") {
     (key, some(action)) = entry.cut(' ') else panic("a key has no action")
     frame.append(key, strong)

@@ -7,6 +7,7 @@ import ./order { Direction, ticks_per_second }
 import ./paint { faint, plain, put_centered, put_keys, screen_columns, screen_rows, strong }
 import ./panel
 import ./performance { rehearse }
+import ./phrase { phrase_count }
 import ./review
 import ./scene
 import ./title
@@ -32,6 +33,9 @@ pub fn show(edit state: Game) {
 }
 
 fn handle_events(edit state: Game) {
+  // Whatever is pressed during a practice, in its pause or in its review, the tune stays the same.
+  claim if old state.phrase is not none { state.tune == old state.tune }
+
   match state.stage {
     :title => handle_title(edit state)
     :playing => handle_play(edit state)
@@ -45,6 +49,13 @@ fn handle_title(edit state: Game) {
   if ui.is_pressed(:down) { state.change_level(1) }
   if ui.is_pressed(:enter) { state.start() }
   if ui.is_pressed(:char('w')) { state.watch() }
+  handle_digits(edit state)
+}
+
+fn handle_digits(edit state: Game) {
+  for index, digit in "12345".char_list() {
+    if ui.is_pressed(:char(digit)) { state.practice(index + 1) }
+  }
 }
 
 fn handle_play(edit state: Game) {
@@ -56,7 +67,7 @@ fn handle_play(edit state: Game) {
   if ui.is_pressed(:left) { steer(edit state, :left) }
   if ui.is_pressed(:right) { steer(edit state, :right) }
   if ui.is_pressed(:char('h')) { state.toggle_hints() }
-  if state.is_watching and ui.is_pressed(:enter) { state.start() }
+  if state.is_watching and ui.is_pressed(:enter) { state.restart() }
   if ui.is_pressed(:char('p')) or ui.is_pressed(:escape) { state.pause() }
 }
 
@@ -67,16 +78,21 @@ fn steer(edit state: Game, wanted: Direction) {
 
 fn handle_pause(edit state: Game) {
   if ui.is_pressed(:char('p')) or ui.is_pressed(:escape) { state.resume() }
-  if ui.is_pressed(:char('a')) { state.start() }
+  if ui.is_pressed(:char('a')) { state.restart() }
   if ui.is_pressed(:char('m')) { state.leave_tune() }
+  handle_digits(edit state)
 }
 
 // None of these keys is a call, so a player who's still calling at the end doesn't skip the review.
 fn handle_review(edit state: Game) {
-  if ui.is_pressed(:enter) { state.start_next_tune() }
+  if ui.is_pressed(:enter) {
+    if state.phrase is none { state.start_next_tune() } else { state.start() }
+  }
+
   if ui.is_pressed(:char('w')) { state.watch() }
-  if ui.is_pressed(:char('a')) { state.start() }
+  if ui.is_pressed(:char('a')) { state.restart() }
   if ui.is_pressed(:char('m')) { state.leave_tune() }
+  handle_digits(edit state)
 }
 
 fn draw(state: Game) -> Frame {
@@ -87,26 +103,33 @@ fn draw(state: Game) -> Frame {
     :review => draw_review(edit frame, state)
   }
 
-  put_keys(edit frame, key_help(state) + "  q quit")
+  put_keys(edit frame, screen_rows - 1, key_help(state) + "  q quit")
   frame
 }
 
 fn key_help(state: Game) -> Text {
-  next = if state.next_level() == state.tune.level { "new tune" } else { "next level" }
   match state.stage {
-    :title => "↑↓ level  enter play  w watch the old fiddler"
+    :title => "↑↓ level  enter play  {practice_help(state)}  w watch the old fiddler"
     :playing if state.is_watching => "enter take a turn yourself  p pause"
     :playing => "↑ faster  ↓ slower  space press  ←→ reverse  h hints  p pause"
-    :paused => "p carry on  a again  m menu"
-    :review => "enter {next}  a again  w watch the old fiddler  m menu"
+    :paused => "p carry on  a again  {practice_help(state)}  m menu"
+    :review => "enter {what_follows(state)}  a again  w watch the old fiddler  m menu"
   }
+}
+
+fn practice_help(state: Game) -> Text { "1-{phrase_count(state.tune.notes)} practice a phrase" }
+
+fn what_follows(state: Game) -> Text {
+  if state.phrase is not none { return "whole tune" }
+  if state.next_level() == state.tune.level { "new tune" } else { "next level" }
 }
 
 fn draw_play(edit frame: Frame, state: Game) {
   draw_heading(edit frame, state)
   lane.draw(edit frame, 1, state.performance)
   if state.shows_hints or state.is_watching {
-    lane.draw_hints(edit frame, 9, state.tune.bowing, state.performance.now())
+    hints = state.tune.bowing.filter(cue => cue.tick < state.performance.duration())
+    lane.draw_hints(edit frame, 9, hints, state.performance.now())
   }
 
   scene.draw(edit frame, 10, state.performance)
@@ -118,11 +141,17 @@ fn draw_play(edit frame: Frame, state: Game) {
 
 fn draw_review(edit frame: Frame, state: Game) {
   draw_heading(edit frame, state)
-  review.draw(edit frame, state.performance, rehearse(state.tune.notes, state.tune.bowing))
+  model = rehearse(state.performance.notes, state.tune.bowing)
+  review.draw(edit frame, state.performance, model, is_practice: state.phrase is not none)
+
+  // The bottom row has no room for this.
+  put_keys(edit frame, 14, practice_help(state))
 }
 
 fn draw_heading(edit frame: Frame, state: Game) {
-  frame.put(1, 0, state.tune.title, strong)
+  // The longest titles leave no room for a phrase's number beside them.
+  name = if state.phrase is some(number) { "Practicing phrase {number}" } else { state.tune.title }
+  frame.put(1, 0, name, strong)
   frame.append("  {state.tune.level.title} #{state.tune.seed}", faint)
 
   played = state.performance

@@ -1,4 +1,4 @@
-import ./order { Order }
+import ./order { Call, Order }
 
 const up = "\x1b[A"
 const down = "\x1b[B"
@@ -114,11 +114,20 @@ test "the tone gauge compares the tone with the note that's sounding" {
   expect player.screen().contains(remark)
 }
 
+// The tune's own calls for what's being played, with ticks that count from its start.
+fn Player.hints(self) -> List<(Int, Call)> {
+  played = @state.performance
+  due = @state.tune.bowing.filter(cue => played.start <= cue.tick < played.duration())
+  due.map(cue => (cue.tick - played.start, cue.call))
+}
+
 // Types the tune's own bowing, and waits for the end.
-fn Player.perform(edit self) {
-  for cue in copy @state.tune.bowing {
-    @press("", ticks: cue.tick - @state.performance.now())
-    @press(match cue.call {
+fn Player.perform(edit self) { @play(@hints()) }
+
+fn Player.play(edit self, calls: [(Int, Call)]) {
+  for (tick, call) in calls {
+    @press("", ticks: @state.performance.start + tick - @state.performance.now())
+    @press(match call {
       :faster => up
       :slower => down
       :press => " "
@@ -210,7 +219,14 @@ test "whatever keys are pressed, the notes being graded are the tune's" (steps: 
     _ = player.screen()
     for _ in 0..pause { player.state.tick() }
     _ = player.screen()
-    expect player.state.stage is :title or player.state.performance.notes == player.state.tune.notes
+    notes = player.state.tune.notes
+    graded = if player.state.phrase is some(number) {
+      notes[3 * number - 3..][..3]
+    } else {
+      notes[..]
+    }
+
+    expect player.state.stage is :title or player.state.performance.notes == graded
   }
 }
 
@@ -360,4 +376,172 @@ test "the next long note is shown until it begins, to a player or a watcher" {
     player.press("", ticks: tick - player.state.performance.now())
     expect player.long_note() == text
   }
+}
+
+// A player at the start of a phrase of Barn practice #0.
+fn Player.practicing(digit: Str) -> Player {
+  var player = Player.at_title(seed: 0)
+  player.press(digit)
+  player
+}
+
+// The review's list, with single spaces between its words.
+fn Player.entries(edit self) -> List<Text> {
+  lines = @screen().lines()[15..23].map(line => line.words().list().join(" "))
+  lines.filter(line => not line.is_empty())
+}
+
+fn Player.heading(edit self) -> Text { @screen().lines()[0].words().list().join(" ") }
+
+test "a phrase starts as the old fiddler has it, and following its hints is flawless" {
+  var player = Player.practicing("3")
+  expect player.state.stage == :title
+
+  player.press("2")
+  expect player.heading() == "Practicing phrase 2 Barn practice #0 0/3 score 0"
+  expect player.order() == Order { pace: 2 } and player.screen().contains(" 11 m →")
+  expect player.long_note() == "long note: mf 8/12m"
+  expect player.hints()[..5]
+    == [(60, :slower), (75, :reverse), (90, :faster), (105, :faster), (185, :slower)]
+  expect player.hints()[5..] == [(245, :slower), (260, :reverse), (275, :faster), (290, :faster)]
+
+  player.perform()
+  expect player.heading() == "Practicing phrase 2 Barn practice #0 3/3 score 100"
+  expect player.screen().contains("nobody fell") and player.screen().contains("enter whole tune")
+  expect player.entries() == [
+    "4 mf sweet needs 6/9 m had 21 m used 9 m",
+    "old fiddler had 21 m used 9 m",
+    "5 mp sweet needs 4 m had 10 m used 4 m",
+    "old fiddler had 10 m used 4 m",
+    "6 mf sweet needs 8/12 m had 20 m used 12 m",
+    "old fiddler had 20 m used 12 m",
+  ]
+
+  player.press("\r")
+  expect player.heading().ends_with("Barn practice #0 0/6 score 0")
+  expect player.state.stage == :playing and player.state.performance.now() == 0
+}
+
+test "a practice that misses the turn has no hair for its long note" {
+  var player = Player.practicing("2")
+  player.play(player.hints()[..5] + [(290, :faster)])
+  expect player.heading().ends_with("score 66")
+  expect player.entries() == [
+    "4 mf sweet needs 6/9 m had 21 m used 9 m",
+    "old fiddler had 21 m used 9 m",
+    "5 mp sweet needs 4 m had 10 m used 4 m",
+    "old fiddler had 10 m used 4 m",
+    "6 mf lost ran short for 4.0 s needs 8/12 m had 0 m used 0 m",
+    "old fiddler had 20 m used 12 m",
+  ]
+}
+
+test "running short before a practice's first note is charted, and costs nothing" {
+  var player = Player.practicing("2")
+  player.play([(0, Call.faster), (0, :faster), (60, :slower), (60, :slower)] + player.hints())
+  expect player.heading().ends_with("3/3 score 100")
+    and player.screen().contains("No note ran short")
+  expect player.entries().filter(line => not line.starts_with("old")) == [
+    "4 mf sweet needs 6/9 m had 25 m used 9 m",
+    "5 mp sweet needs 4 m had 14 m used 4 m",
+    "6 mf sweet needs 8/12 m had 16 m used 12 m",
+  ]
+
+  lines = player.screen().lines()
+  expect lines[2].contains("×") and lines[2].char_count() <= (lines[12].find('4') else 0)
+}
+
+test "a practice that ends in a pileup starts again with nobody down" {
+  var player = Player.practicing("2")
+  (fresh, opening) = (copy player.state, player.screen())
+  player.play([(0, :reverse)])
+  expect player.heading().ends_with("score 22") and player.screen().contains("there were 6 falls")
+
+  entries = player.entries()
+  expect entries[0] == "4 mf rough too soft needs 6/9 m had 9 m used 6 m"
+  expect entries[2].starts_with("5 mp rough ran short") and entries[2].ends_with("had 1 m used 1 m")
+  expect entries[4].starts_with("6 mf lost ran short")
+
+  player.press("a")
+  expect player.state == fresh and player.screen() == opening
+}
+
+// The first six calls of Barn practice #0, which lead up to its first long note.
+const opening_calls: List<(Int, Call)> = [
+  (40, :faster),
+  (55, :faster),
+  (135, :slower),
+  (150, :reverse),
+  (250, :reverse),
+  (265, :faster),
+]
+
+test "a note that's broken by a turn has used its hair both ways" {
+  var player = Player.practicing("1")
+  player.play(opening_calls + [(360, :slower), (380, :reverse), (380, :faster)])
+  expect player.heading().ends_with("score 77")
+  expect player.entries()[4..] == [
+    "3 mp rough broken by a turn needs 18 m had 23 m used 16 m",
+    "old fiddler had 23 m used 18 m",
+  ]
+
+  player.press("a", ticks: 284)
+  expect player.long_note() == "long note: mp 18m"
+  player.press("", ticks: 1)
+  expect player.long_note() == ""
+}
+
+test "the menu, a pause and any review offer the phrases, and a digit starts one" {
+  var player = Player.at_title(seed: 0)
+  (keys, waits) =
+    each(("", false), ("\rp", false), ("wp", false), ("1p", false), ("\r", true), ("1", true))
+  player.press(keys)
+  if waits { player.wait_for_end() }
+  before = player.screen()
+  expect before.contains("1-2 practice a phrase") and before.contains("q quit")
+
+  player.press("03459")
+  expect player.screen() == before
+  player.press("2")
+  expect player.state == Player.practicing("2").state
+}
+
+test "a digit does nothing while the music runs" {
+  var player = Player.at_title(seed: 0)
+  player.press(each("\r", "w", "1", "2"), ticks: 10)
+  before = copy player.state
+  player.press("12")
+  expect player.state == before
+}
+
+test "a practice's pause leads to the phrase afresh, or to a menu that plays the whole tune" {
+  var player = Player.practicing("2")
+  player.press("f", ticks: 10)
+  player.press("pa")
+  expect player.state == Player.practicing("2").state
+
+  player.press("pm" + each("\r", "w"))
+  expect player.heading().ends_with("Barn practice #0 0/6 score 0")
+}
+
+test "the old fiddler plays just the phrase, and ends at the menu or hands it back" {
+  var player = Player.practicing("2")
+  player.wait_for_end()
+  player.press("wfr", ticks: 409)
+  expect player.heading() == "Practicing phrase 2 Barn practice #0 3/3 score 100"
+  if each(true, false) {
+    player.press("", ticks: 1)
+    expect player.screen().contains(">  Barn practice") and player.state.tune.seed == 0
+  } else {
+    player.press(each("\r", "pa"))
+    expect player.state == Player.practicing("2").state
+  }
+}
+
+test "a practice has the hints that are due before it ends, and h switches them" {
+  var player = Player.practicing("1")
+  player.press("", ticks: 465)
+  expect player.screen().lines()[9].trim() == "↓  ←"
+  player.press("h")
+  expect player.screen().lines()[9].is_blank()
 }
