@@ -20,6 +20,8 @@ pub type Game {
   // The tune's own bowing is making the calls, and not the player.
   pub readonly is_watching: Bool = false,
   pub readonly shows_hints: Bool = true,
+  // This is kept from one practice to the next, whatever is played in between.
+  prefers_half_speed: Bool = false,
 }
   // There's no review until every note has been graded.
   claim if @stage is :review { @performance.verdicts.size == @performance.notes.size }
@@ -57,6 +59,13 @@ fn Game.choose_tune(edit self, chosen: Level, seed: Seed) {
 }
 
 pub fn Game.toggle_hints(edit self) { @shows_hints = not @shows_hints }
+
+pub fn Game.toggle_half_speed(edit self) {
+  if @phrase is not none { @prefers_half_speed = not @prefers_half_speed }
+}
+
+// Whole tunes always run at full speed.
+pub fn Game.is_half_speed(self) -> Bool { @phrase is not none and @prefers_half_speed }
 
 pub fn Game.leave_tune(edit self) {
   @stage = :title

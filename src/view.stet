@@ -59,7 +59,10 @@ fn handle_digits(edit state: Game) {
 }
 
 fn handle_play(edit state: Game) {
-  if ui.every("tick", tick_time) { state.tick() }
+  if ui.every("tick", if state.is_half_speed() { tick_time * 2 } else { tick_time }) {
+    state.tick()
+  }
+
   if ui.is_pressed(:up) or ui.is_pressed(:char('f')) { state.call(:faster) }
   if ui.is_pressed(:down) or ui.is_pressed(:char('s')) { state.call(:slower) }
   if ui.is_pressed(:char(' ')) { state.call(:press) }
@@ -67,6 +70,7 @@ fn handle_play(edit state: Game) {
   if ui.is_pressed(:left) { steer(edit state, :left) }
   if ui.is_pressed(:right) { steer(edit state, :right) }
   if ui.is_pressed(:char('h')) { state.toggle_hints() }
+  if ui.is_pressed(:char('t')) { state.toggle_half_speed() }
   if state.is_watching and ui.is_pressed(:enter) { state.restart() }
   if ui.is_pressed(:char('p')) or ui.is_pressed(:escape) { state.pause() }
 }
@@ -78,6 +82,7 @@ fn steer(edit state: Game, wanted: Direction) {
 
 fn handle_pause(edit state: Game) {
   if ui.is_pressed(:char('p')) or ui.is_pressed(:escape) { state.resume() }
+  if ui.is_pressed(:char('t')) { state.toggle_half_speed() }
   if ui.is_pressed(:char('a')) { state.restart() }
   if ui.is_pressed(:char('m')) { state.leave_tune() }
   handle_digits(edit state)
@@ -108,11 +113,12 @@ fn draw(state: Game) -> Frame {
 }
 
 fn key_help(state: Game) -> Text {
+  tempo = if state.phrase is none { "" } else { "  t tempo" }
   match state.stage {
     :title => "↑↓ level  enter play  {practice_help(state)}  w watch the old fiddler"
-    :playing if state.is_watching => "enter take a turn yourself  p pause"
-    :playing => "↑ faster  ↓ slower  space press  ←→ reverse  h hints  p pause"
-    :paused => "p carry on  a again  {practice_help(state)}  m menu"
+    :playing if state.is_watching => "enter take a turn yourself{tempo}  p pause"
+    :playing => "↑ faster  ↓ slower  space press  ←→ reverse  h hints{tempo}  p pause"
+    :paused => "p carry on  a again{tempo}  {practice_help(state)}  m menu"
     :review => "enter {what_follows(state)}  a again  w watch the old fiddler  m menu"
   }
 }
@@ -153,6 +159,7 @@ fn draw_heading(edit frame: Frame, state: Game) {
   name = if state.phrase is some(number) { "Practicing phrase {number}" } else { state.tune.title }
   frame.put(1, 0, name, strong)
   frame.append("  {state.tune.level.title} #{state.tune.seed}", faint)
+  if state.is_half_speed() { frame.append("  half speed", strong) }
 
   played = state.performance
   progress = "{played.verdicts.size}/{played.notes.size}  score {played.score()}"

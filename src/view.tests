@@ -114,6 +114,13 @@ test "the tone gauge compares the tone with the note that's sounding" {
   expect player.screen().contains(remark)
 }
 
+table key_for(call: Call) -> Str {
+  :faster  => up
+  :slower  => down
+  :press   => " "
+  :reverse => "r"
+}
+
 // The tune's own calls for what's being played, with ticks that count from its start.
 fn Player.hints(self) -> List<(Int, Call)> {
   played = @state.performance
@@ -127,12 +134,7 @@ fn Player.perform(edit self) { @play(@hints()) }
 fn Player.play(edit self, calls: [(Int, Call)]) {
   for (tick, call) in calls {
     @press("", ticks: @state.performance.start + tick - @state.performance.now())
-    @press(match call {
-      :faster => up
-      :slower => down
-      :press => " "
-      :reverse => "r"
-    })
+    @press(key_for(call))
   }
 
   @wait_for_end()
@@ -544,4 +546,72 @@ test "a practice has the hints that are due before it ends, and h switches them"
   expect player.screen().lines()[9].trim() == "↓  ←"
   player.press("h")
   expect player.screen().lines()[9].is_blank()
+}
+
+// Types the hints by the clock, which takes `slowness` times as long over each tick. Returns how
+// long the music ran.
+fn Player.perform_by_the_clock(edit self, slowness: Int) -> Duration {
+  hints = @hints()
+  var beats = 0
+  while @state.stage is :playing {
+    for (tick, call) in hints {
+      if tick * slowness == beats { @press(key_for(call)) }
+    }
+
+    @press("", ticks: 1)
+    beats += 1
+  }
+
+  50ms * beats
+}
+
+test "half speed slows only the clock, and only in practices" {
+  set_time_limit(120s)
+  var player = Player.at_title(seed: 4242)
+  player.press(down.repeat(4) + "5")
+  expect player.order() == Order { pace: 4, direction: :left, is_pressing: true }
+  expect player.screen().contains(" 20 m ←") and not player.screen().contains("half speed")
+
+  (keys, slowness) = each(("", 1), ("t", 2))
+  player.press(keys)
+  expect player.screen().contains("half speed") == (slowness == 2)
+
+  // A pause starts the clock afresh, so the first tick is as long as the rest.
+  player.press("pp")
+  expect player.perform_by_the_clock(slowness) == 28s * slowness
+  expect player.heading().ends_with("3/3 score 100")
+
+  entries = player.entries()
+  for index, hair in ["had 24 m used 6 m", "had 17 m used 12 m", "had 27 m used 24 m"] {
+    expect entries[2 * index].starts_with("{13 + index} ") and entries[2 * index].ends_with(hair)
+  }
+
+  player.press("w")
+  expect player.perform_by_the_clock(slowness) == 28s * slowness
+  player.press("5")
+  while player.state.stage is :playing { player.state.tick() }
+
+  player.press("\rt")
+  expect not player.screen().contains("half speed")
+  expect player.perform_by_the_clock(1) == 109s
+
+  player.press("t5")
+  expect player.screen().contains("half speed") == (slowness == 2)
+  expect player.perform_by_the_clock(slowness) == 28s * slowness
+}
+
+test "t switches half speed on and off, in a practice or in its pause" {
+  (keys, ticks) = each(("t", 10), ("tt", 20), ("ptp", 10), ("tptp", 20))
+  var player = Player.practicing("1")
+  player.press(keys + "pp", ticks: 20)
+  expect player.state.performance.now() == ticks
+  expect player.screen().contains("half speed") == (ticks == 10)
+}
+
+test "at half speed, every time and speed that's shown is still the tune's" {
+  var full = Player.practicing("2"), half = Player.practicing("2tpp")
+  full.press("", ticks: 30)
+  half.press("", ticks: 60)
+  expect half.screen().lines()[1..] == full.screen().lines()[1..]
+  expect half.screen().contains("lasts") and half.screen().ends_with("t tempo  p pause  q quit")
 }
