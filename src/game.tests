@@ -44,3 +44,9 @@ test "a full score climbs one level, and the last level is followed by itself" {
   state = played_until(level, 1_000_000)
   expect state.performance.score() == 100 and state.next_level() == next
 }
+
+test "the weakest phrase is the first that the player gave up on" {
+  number = each(1..=5)
+  state = played_until(:royal, Tune.compose(:royal, 1).notes[3 * number - 3].start)
+  expect state.performance.weakest_phrase() == number
+}

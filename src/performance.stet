@@ -231,6 +231,34 @@ pub fn Performance.score(self) -> Int {
   100 * @verdicts.sum(verdict => verdict.grade.points) / (Grade.sweet.points * @notes.size)
 }
 
+// The number of the phrase with the fewest points in a finished tune, unless it was all sweet.
+pub fn Performance.weakest_phrase(self) -> Int? {
+  require @verdicts.size == @notes.size, phrase_count(@notes) > 0
+  claim (result is none) == (@score() == 100)
+
+  // It's the earliest on a tie.
+  claim if result is some(weakest) {
+    3 <= 3 * weakest <= @notes.size and every other in 1..=@notes.size / 3 {
+      phrase_points(@verdicts, weakest) <= phrase_points(@verdicts, other)
+        and if other < weakest {
+          phrase_points(@verdicts, weakest) < phrase_points(@verdicts, other)
+        }
+    }
+  }
+
+  if @score() == 100 { return none }
+  points = List.filled_by(phrase_count(@notes), index => {
+    @verdicts[index * notes_per_phrase..][..notes_per_phrase].sum(verdict => verdict.grade.points)
+  })
+
+  points.find_min_by(earned => earned).map(index => index + 1)
+}
+
+spec fn phrase_points(verdicts: [Verdict], number: Int) -> Int {
+  if not (3 <= 3 * number <= verdicts.size) { return 0 }
+  verdicts[3 * number - 3..3 * number].sum(verdict => points_for(verdict.grade))
+}
+
 pub fn Performance.falls(self) -> Int { @samples.sum(sample => sample.falls) }
 
 // Plays from the beginning of the tune by a bowing, and grades these notes.

@@ -152,6 +152,9 @@ fn draw_review(edit frame: Frame, state: Game) {
 
   // The bottom row has no room for this.
   put_keys(edit frame, 14, practice_help(state))
+  if state.phrase is none and state.performance.weakest_phrase() is some(number) {
+    frame.append("Try phrase {number}, which earned the fewest points.", plain)
+  }
 }
 
 fn draw_heading(edit frame: Frame, state: Game) {

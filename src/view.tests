@@ -615,3 +615,26 @@ test "at half speed, every time and speed that's shown is still the tune's" {
   expect half.screen().lines()[1..] == full.screen().lines()[1..]
   expect half.screen().contains("lasts") and half.screen().ends_with("t tempo  p pause  q quit")
 }
+
+test "a whole tune's review suggests the phrase with the fewest points, the earliest on a tie" {
+  var player = Player.at_title(seed: 0)
+  player.press("\r")
+  (calls, score, advice) = each(
+    (List<(Int, Call)>(), 0, "  Try phrase 1, which earned the fewest points."),
+    (
+      opening_calls + [(300, :slower), (320, :reverse), (320, :faster)],
+      38,
+      "  Try phrase 2, which earned the fewest points.",
+    ),
+    (player.hints(), 100, ""),
+  )
+  player.play(calls)
+  expect player.heading().ends_with("score {score}")
+  expect player.screen().lines()[14].trim() == "1-2 practice a phrase" + advice
+}
+
+test "a practice's review suggests nothing" {
+  var player = Player.practicing("2")
+  player.wait_for_end()
+  expect player.screen().lines()[14].trim() == "1-2 practice a phrase"
+}
