@@ -247,11 +247,28 @@ pub fn Performance.weakest_phrase(self) -> Int? {
   }
 
   if @score() == 100 { return none }
-  points = List.filled_by(phrase_count(@notes), index => {
-    @verdicts[index * notes_per_phrase..][..notes_per_phrase].sum(verdict => verdict.grade.points)
-  })
+  var weakest = 1
+  for number in 2..phrase_count(@notes) + 1 {
+    invariant 1 <= weakest < number and every other in 1..number {
+      phrase_points(@verdicts, weakest) <= phrase_points(@verdicts, other)
+        and if other < weakest {
+          phrase_points(@verdicts, weakest) < phrase_points(@verdicts, other)
+        }
+    }
 
-  points.find_min_by(earned => earned).map(index => index + 1)
+    if @points_in(number) < @points_in(weakest) { weakest = number }
+  }
+
+  weakest
+}
+
+fn Performance.points_in(self, number: Int) -> Int {
+  require 1 <= number <= @verdicts.size / notes_per_phrase
+  claim result == phrase_points(@verdicts, number)
+
+  @verdicts[(number - 1) * notes_per_phrase..number * notes_per_phrase].sum(
+    verdict => verdict.grade.points
+  )
 }
 
 spec fn phrase_points(verdicts: [Verdict], number: Int) -> Int {
