@@ -2,7 +2,7 @@
 import random { Rng }
 import ./composer
 import ./level { Level }
-import ./performance { Cue, Melody, rehearse }
+import ./performance { Cue, Melody, Performance, is_played_by, rehearse }
 
 pub const seed_count = 1_000_000
 
@@ -20,6 +20,26 @@ pub type Tune {
   claim every i in 0..@notes.size { rehearse(@notes, @bowing).verdicts[i].grade is :sweet }
   claim every sample in rehearse(@notes, @bowing).samples { sample.falls == 0 }
   claim every sample in rehearse(@notes, @bowing).samples { not sample.is_short }
+
+// A practice in which every call has been the bowing's is as flawless as the whole tune.
+pub proof fn every_phrase_is_playable(
+  tune: Tune,
+  number: Int,
+  played: Performance,
+  whole: Performance,
+) {
+  require whole == rehearse(tune.notes, tune.bowing)
+  require 3 <= 3 * number <= tune.notes.size
+  require played.notes == tune.notes[3 * number - 3..3 * number]
+  require played.samples.size <= played.notes[2].end + 20, is_played_by(played.samples, tune.bowing)
+  claim every verdict in played.verdicts { verdict.grade is :sweet }
+  claim every sample in played.samples { sample.falls == 0 and not sample.is_short }
+
+  prove played.samples == whole.samples[..played.samples.size]
+  prove every i in 0..played.verdicts.size {
+    played.verdicts[i] == whole.verdicts[3 * number - 3 + i]
+  }
+}
 
 // Plays the bowing from the start with a fresh crew, just as a player's calls are played.
 fn is_flawless(notes: Melody, bowing: [Cue]) -> Bool {
