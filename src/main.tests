@@ -3,6 +3,7 @@ import sockets { FakeSignals }
 import system { FakeEnv, FakeLog, FakeStdin, FakeStdout }
 import unix { FakeTerminal }
 import extra/tui
+import ./order { Call }
 import ./tune { Tune }
 
 with Env = FakeEnv.new(),
@@ -21,30 +22,50 @@ test "q quits, and the terminal is put back" {
   expect Stdout.out.contains("Faster!")
 }
 
+table key_for(call: Call) -> Str {
+  :faster  => "f"
+  :slower  => "s"
+  :press   => " "
+  :reverse => "r"
+}
+
+// The screen as it was just before the program gave the terminal back.
+fn last_screen() -> Text {
+  var screen = tui.Pane.new(80, 24, 0)
+  _ = screen.push(Stdout.out.cut_bytes("\x1b[?1049l").0)
+  screen.frame(0).text()
+}
+
 test "the longest kind of tune can be played perfectly by typing against the clock" {
   run_as_written()
   Env.arguments = ["--seed", "999999"]
   Stdin.after(1s, "\x1b[B".repeat(4) + "\r")
   for cue in Tune.compose(:royal, 999_999).bowing {
-    key = match cue.call {
-      :faster => "f"
-      :slower => "s"
-      :press => " "
-      :reverse => "r"
-    }
-
-    Stdin.after(1025ms + 50ms * cue.tick, key)
+    Stdin.after(1025ms + 50ms * cue.tick, key_for(cue.call))
   }
 
   Stdin.after(3m, "q")
   expect main() == 0
+  expect last_screen().contains("The whole valley weeps. No note ran short, and nobody fell.")
+}
 
-  // The screen as it was just before the program gave the terminal back.
-  var screen = tui.Pane.new(80, 24, 0)
-  _ = screen.push(Stdout.out.cut_bytes("\x1b[?1049l").0)
-  expect screen.frame(0)
-    .text()
-    .contains("The whole valley weeps. No note ran short, and nobody fell.")
+test "a phrase at half speed can be played perfectly by typing against the clock" {
+  run_as_written()
+  Env.arguments = ["--seed", "4242"]
+  Stdin.after(500ms, "\x1b[B".repeat(4) + "1tp")
+  Stdin.after(1s, "5")
+
+  // The practice starts at tick 1620, and takes 56 seconds.
+  for cue in Tune.compose(:royal, 4242).bowing {
+    if cue.tick >= 1620 {
+      Stdin.after(1050ms + 100ms * (cue.tick - 1620), key_for(cue.call))
+    }
+  }
+
+  (quitting, is_over) = each((56_950ms, false), (57_050ms, true))
+  Stdin.after(quitting, "q")
+  expect main() == 0 and last_screen().contains("3/3  score 100")
+  expect last_screen().contains("No note ran short, and nobody fell.") == is_over
 }
 
 test "a seed that's out of range is refused" {

@@ -1,5 +1,5 @@
 // Types into the built program, PROGRAM, on a terminal of its own, and checks what it draws.
-// It plays one tune badly, in real time, which takes about 40 seconds.
+// It plays one tune badly, in real time, which takes about 40 seconds, and then starts a practice.
 import exec
 import net
 import settings
@@ -32,6 +32,10 @@ fn main() {
   wait_for(terminal, edit screen, "[whistle]")
   wait_for(terminal, edit screen, "Out of hair!")
   wait_for(terminal, edit screen, "notes ran short")
+  terminal.add("2t".bytes)
+  wait_for(terminal, edit screen, "Practicing phrase 2")
+  wait_for(terminal, edit screen, "half speed")
+  wait_for(terminal, edit screen, "long note: ")
   terminal.add("q".bytes)
 
   // Read to the end, since it can't end while the terminal's buffer is full.
