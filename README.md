@@ -43,7 +43,29 @@ Notes approach the line from the right, and a thicker note is louder. Each is la
 | Light | p | mp | mf | whistle `~` |
 | Pressed | scrape `▚` | mf | f | ff |
 
+The next long note is often still off the screen when you have to start saving for it, so its label waits under the hair gauge until it begins.
+
 The villagers take up to half a second to hear you, so call early, and get them down to a stroll before you reverse. After the tune, the review charts the bow's journey, with `×` where it ran short and `@` at each pileup.
+
+## Practicing
+A phrase is three notes, and the third is its long note. On the menu, in a pause or in any review, the keys `1` to `5` practice that phrase of the current tune. A whole tune's review suggests the phrase with the fewest points, the earliest on a tie, unless you scored 100.
+
+Phrase 1 starts where the tune does. Any other starts 3 seconds before the previous long note ends, with the bow, the crew and the standing order as the old fiddler has them then. From there every call is yours, until a second after the phrase's own long note. Only its three notes are graded, and the score is out of their 9 points.
+
+`t` switches half speed on or off, and it stays as you left it for later practices. Only the clock slows, so the times and speeds on the screen are still the tune's. Whole tunes always run at full speed.
+
+A practice's review charts just that stretch of the tune, and shows where the hair went, with the old fiddler's figures under yours:
+
+```
+  6 mf lost  ran short for 4.0 s    needs 8/12 m    had 0 m    used 0 m
+                                    old fiddler     had 20 m   used 12 m
+```
+
+- **Needs** is the hair on the note's label.
+- **Had** is the hair gauge's number as the note began, after any call at that very moment.
+- **Used** is how far the bow really traveled during the note, both ways added up, to the nearest meter.
+
+There, or in a pause, `a` starts the phrase again. In the review, `w` watches the old fiddler play just that phrase, and Enter while you watch hands it to you. A practice earns no level and no next tune, so Enter in its review plays the same tune whole.
 
 ## What's proved
 - **The bow** never travels beyond either end. It goes at the crew's average speed, and runs short exactly when that would take it past an end.
@@ -51,15 +73,19 @@ The villagers take up to half a second to hear you, so call early, and get them 
 - **Grades.** A note is graded exactly when it ends, from its own ticks, and its grade never changes. Each grade takes just the share of the note that NOTES.md gives, and so a note that's held right throughout is sweet, and one with no clean tone is lost.
 - **Faults.** A verdict is "ran short" exactly when the bow ran short during that note. Otherwise it's "broken by a turn" exactly when the note is split, as NOTES.md defines it, and the bow really moved both ways during it. Any other split note fell silent, scraped or whistled, and is never too soft or too loud. Which of those three is named, and which fault a note that isn't split gets, are only tested.
 - **Falls.** Nobody falls before the first reversal. After a reversal that's called when nobody is going faster than a stroll, nobody falls until the next one, whatever else is called before or after. That includes a crew that the bow's end has stopped, whatever the standing order. That a sudden reversal does cause a pileup, and how long people stay down, are only tested.
-- **The review** draws a `×` on its chart for every tick that ran short, and for no other. Each note has columns of its own there, which hold its own marks and no others. Every note gets an entry, which says "ran short", "broken by a turn", "too soft" or "too loud" exactly when its verdict does.
+- **The review** draws a `×` on its chart for every tick of the tune or the practice that ran short, and for no other. Each note has columns of its own there, which hold its own marks and no others. Every note gets an entry, which says "ran short", "broken by a turn", "too soft" or "too loud" exactly when its verdict does.
 - **The ribbon** draws each column from a tone that was recorded in that column's quarter of a second, and never hides that the bow ran short or the tone broke, however briefly. Each kind of trouble has its own mark, and a louder tone is always thicker.
 - **The hair gauge's number** is the hair that's left toward the end that you called, rounded down to a whole meter.
-- **The score** follows from the grades, and is 100 only if every note is sweet. A score of 60 or more makes the next tune one level harder, up to the last, and a lower one doesn't. Watching earns no review.
+- **The score** follows from the grades, and is 100 only if every note is sweet. A score of 60 or more in a whole tune makes the next tune one level harder, up to the last, and a lower one doesn't. Watching earns no review.
+- **A practice** starts at the moment given above, with the bow, the crew and the order exactly as the old fiddler's bowing leaves them. From there it's played and graded by the same rules as a whole tune, and only its own three notes are graded. If it's played just as the hints play it, every note is sweet, nobody falls and the bow never runs short. Neither starting a practice nor any key in one, its pause or its review changes the tune or the level.
+- **The suggested phrase** has the fewest points, and is the earliest on a tie. There's none exactly when the score is 100.
+- **The coming long note** is the first that hasn't begun, and there's none exactly when they all have.
+- **Had and used.** Each tick records the hair that was left before it, toward the end that had been called. "Had" rounds that down, and "used" rounds the travel both ways to the nearest meter. That each entry takes them from the right note and the right player is only tested.
 
-The proofs about the review, the ribbon and the hair gauge stop at what they ask to have drawn. That it ends up on the screen, in the right place and with nothing over it, is only tested. So are the ribbon's colors, and the review's count of the notes that ran short.
+The proofs about the review, the ribbon and the hair gauge stop at what they ask to have drawn. That it ends up on the screen, in the right place and with nothing over it, is only tested. So are the ribbon's colors, the review's count of the notes that ran short, and the showing of the suggested phrase and the coming long note.
 
 ## What's checked as it runs
 Before any tune is offered, a fresh crew plays its bowing through, and has to get every note sweet with no pileup and no running short. It's proved that no tune skips this check, that the check asks for all three, and that you then get the same notes and the same fresh fiddle. That the composer always finds such a tune, and that a player who's a tenth of a second out can still play it, are only tested.
 
 ## What's only tested
-Besides what's named above: what each key and call asks for, the clock, the hints, the rest of the gauges, the picture of the crew, and the other screens.
+Besides what's named above: what each key and call asks for, the clock and half speed, the hints, the rest of the gauges, the picture of the crew, and the other screens.
