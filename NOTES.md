@@ -1,7 +1,7 @@
 # Notes
 
 ## Open questions about the spec
-None.
+- **May `b` take back a grade?** The ticket has it go back 3 seconds, and doesn't mention grades. If a graded note ended in those seconds, that note would be graded a second time, against rules 4 and 10 and SPEC.md's "each note is graded once". So for now `b` stops at the end of the latest graded note, and a note that has ended can only be tried again with `a`. None of the ticket's cases goes back that far. If a practice may take grades back, reword those rules, and drop that stop from `Performance.back_up`.
 
 ## Rules that must always hold
 1. The bow never travels beyond either end, whatever I call.
@@ -12,9 +12,11 @@ None.
 6. Nobody falls over unless I reverse, and reversing never topples anyone when nobody is moving faster than a stroll, wherever the bow is.
 7. The review never calls a split note too soft or too loud, and says "broken by a turn" only if the bow moved both ways during that note.
 8. The hair gauge's number is never more than the hair that's left.
-9. A practice is the real tune. My calls give exactly the tones, falls and grades that they would in the whole tune, had the old fiddler called it until then. So following the hints is always flawless.
+9. A practice is the real tune. My calls, apart from those that I took back, give exactly the tones, falls and grades that they would in the whole tune, had the old fiddler called it until then. So following the hints is always flawless.
 10. A practice grades its three notes once each, and no others.
 11. Practicing never earns a level, and never changes which tune I'm on.
+12. After backing up, the bow and the crew go on exactly as if I had only just reached that moment.
+13. A whole tune can never be backed up.
 
 ## Other rules
 - "Press" is a switch: calling it again tells the crew to ease off.
@@ -44,5 +46,8 @@ None.
 - A practice shows the hints that are due before it ends, including those in its last second, and no later ones.
 - A practice's heading has the phrase's number in place of the tune's title, as there isn't room for both. The level and the seed still name the tune.
 - `t` also works in a practice's pause, and while the old fiddler plays a phrase. It does nothing in a review or on the menu. In a pause of the old fiddler's phrase, `a` starts the player's own practice of it.
+- `b` goes back 3 of the tune's seconds, but never past the practice's start or the end of a note that has been graded. The previous phrase's long note gets no grade, so it doesn't stop `b`.
+- `b` always pauses the player's own practice and forgets the calls from the moment gone back to, even when there's no time left to take back.
+- Time that was taken back counts as never played, in the review and in the grade of a note that was under way.
 - A long note has begun, and so leaves the "long note" line, at the moment that its "had" is read.
 - The tune waits while the terminal is too small. On a terminal that can't keep up, it slows down and skips nothing.
