@@ -33,7 +33,8 @@ pub type Performance {
   pub readonly samples: List<Sample> = [],
   // One for each of the first few notes.
   pub readonly verdicts: List<Verdict> = [],
-  pub readonly latest_cue: Cue? = none,
+  // Every call that has been made, in order, including the old fiddler's.
+  pub readonly cues: List<Cue> = [],
 }
   claim @start <= @samples.size
 
@@ -162,7 +163,7 @@ pub fn Performance.call(edit self, call: Call) {
   claim @fiddle == (old @fiddle).after_call(call) and @samples == old @samples
 
   @fiddle.call(call)
-  @latest_cue = Cue { tick: @now(), call }
+  @cues.push(Cue { tick: @now(), call })
 }
 
 pub fn Performance.step(edit self) {

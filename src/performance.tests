@@ -123,3 +123,18 @@ test "following the hints plays every phrase flawlessly" (level: Level, seed: Se
     expect practice.falls() == 0 and not practice.samples.any(sample => sample.is_short)
   }
 }
+
+test "a practice keeps every call, the old fiddler's and then the player's" {
+  composed = Tune.compose(:barn, 0)
+  var practice = Performance.of_phrase(composed.notes, composed.bowing, 2)
+  practice.call(:press)
+  practice.step()
+  practice.call(:slower)
+  practice.call(:reverse)
+  expect practice.cues[..6] == composed.bowing[..6]
+  expect practice.cues[6..] == [
+    Cue { tick: 405, call: :press },
+    Cue { tick: 406, call: :slower },
+    Cue { tick: 406, call: :reverse },
+  ]
+}

@@ -86,7 +86,7 @@ fn pose(villager: Villager, place: Size, shown: Performance) -> (Text, Text, Sty
 
 // The latest call hangs in the air for a second.
 fn shout(shown: Performance) -> Text {
-  cue = shown.latest_cue else return ""
+  cue = shown.cues.last() else return ""
   if shown.now() - cue.tick > ticks_per_second { return "" }
   match cue.call {
     :faster => "“Faster!”"
