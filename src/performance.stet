@@ -22,6 +22,9 @@ const closing_ticks = ticks_per_second
 // A phrase is taken up this long before the previous one ends.
 const run_up_ticks = 3 * ticks_per_second
 
+// Backing up takes back at most this much at a time.
+const back_up_ticks = 3 * ticks_per_second
+
 pub type Performance {
   // The notes that are graded.
   pub readonly notes: Melody,
@@ -33,7 +36,7 @@ pub type Performance {
   pub readonly samples: List<Sample> = [],
   // One for each of the first few notes.
   pub readonly verdicts: List<Verdict> = [],
-  // Every call that has been made, in order, including the old fiddler's.
+  // Every call that has been made and not taken back, in order, including the old fiddler's.
   pub readonly cues: List<Cue> = [],
 }
   claim @start <= @samples.size
@@ -71,21 +74,28 @@ pub type Performance {
 
   // Whichever method records a tone, it's the one for the bow's real travel and the crew's weight.
   claim every method {
-    every sample in @samples[old @samples.size..] {
-      sample.tone
+    every tick in old @samples.size..@samples.size {
+      @samples[tick].tone
         == tone_of((@fiddle.bow.position - old @fiddle.bow.position).abs(), @fiddle.crew.pressure())
     }
   }
 
-  // No verdict is ever changed or taken back, and nor is anything that was played.
+  // No verdict is ever changed or taken back.
   claim every method {
     @notes == old @notes
       and @earlier_notes == old @earlier_notes
       and @start == old @start
       and @verdicts.size >= old @verdicts.size
       and @verdicts[..old @verdicts.size] == old @verdicts
-      and @samples.size >= old @samples.size
-      and @samples[..old @samples.size] == old @samples
+  }
+
+  // What was played is never rewritten, though its last 3 seconds may be taken back.
+  claim every method {
+    if @samples.size >= old @samples.size {
+      @samples[..old @samples.size] == old @samples
+    } else {
+      @samples.size >= old @samples.size - 60 and @samples == (old @samples)[..@samples.size]
+    }
   }
 
 // Where the samples say that the bow was after that many ticks.
@@ -211,6 +221,24 @@ pub fn Performance.follow(edit self, bowing: [Cue]) {
   }
 
   @step()
+}
+
+// Goes back 3 seconds, as if they had never been played, and forgets the calls from then on. A note
+// is graded only once, so this stops at the end of the latest that has been, or else at the start.
+pub fn Performance.back_up(edit self) {
+  graded_until = if @verdicts.is_empty() { 0 } else { @notes[@verdicts.size - 1].end }
+  moment = max(@now() - back_up_ticks, max(@start, graded_until))
+  @cues.retain(cue => cue.tick < moment)
+  @samples.truncate(moment)
+  @fiddle = fiddle_at(moment, @notes, @cues)
+}
+
+// The same calls always play out the same way, so an earlier fiddle can be had by playing them
+// again.
+fn fiddle_at(moment: Size, notes: Melody, cues: [Cue]) -> Fiddle {
+  var again = Performance.new(notes)
+  while again.now() < moment { again.follow(cues) }
+  again.fiddle
 }
 
 pub spec fn points_for(grade: Grade) -> Int {

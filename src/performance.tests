@@ -138,3 +138,59 @@ test "a practice keeps every call, the old fiddler's and then the player's" {
     Cue { tick: 406, call: :reverse },
   ]
 }
+
+test "backing up goes back 3 seconds, but not past the start or the end of a graded note" {
+  // This phrase starts at 405. The ungraded note ends at 465, and its own at 590, 650 and 795.
+  (from, to, graded) = each(
+    (405, 405, 0),
+    (464, 405, 0),
+    (466, 406, 0),
+    (589, 529, 0),
+    (590, 590, 1),
+    (649, 590, 1),
+    (650, 650, 2),
+    (709, 650, 2),
+    (711, 651, 2),
+    (814, 795, 3),
+  )
+  composed = Tune.compose(:barn, 0)
+  var practice = Performance.of_phrase(composed.notes, composed.bowing, 2)
+  while practice.now() < from { practice.follow(composed.bowing) }
+  practice.back_up()
+  expect practice.now() == to and practice.verdicts == List.filled(graded, sweet)
+}
+
+type Move = call(Call) | wait(u8) | back_up
+
+test "backing up gives just the performance that there was on reaching that moment" (
+  level: Level,
+  seed: Seed,
+  choice: u8,
+  moves: List<Move>,
+) {
+  composed = Tune.compose(level, seed)
+  var practice = Performance.of_phrase(composed.notes, composed.bowing, 1 + choice % level.phrases)
+
+  // The model keeps a whole copy of each moment, from before any call was made at it.
+  var moments: List<Performance> = [practice]
+  for move in moves {
+    match move {
+      :call(call) => practice.call(call)
+      :wait(ticks) => for _ in 0..ticks {
+        if practice.is_over() { break }
+        practice.step()
+        moments.push(practice)
+      }
+      :back_up => {
+        for _ in 0..60 {
+          if moments.size > 1 and moments[moments.size - 2].verdicts == practice.verdicts {
+            _ = moments.pop()
+          }
+        }
+
+        practice.back_up()
+        expect practice == moments[moments.size - 1]
+      }
+    }
+  }
+}
