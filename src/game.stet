@@ -141,6 +141,18 @@ pub fn Game.call(edit self, call: Call) {
   if @stage is :playing and not @is_watching { @performance.call(call) }
 }
 
+// Only the player's own practice can be backed up, while it runs or in its pause.
+pub fn Game.can_back_up(self) -> Bool {
+  @phrase is not none and not @is_watching and @stage is :playing | :paused
+}
+
+// This pauses, so that the player can get ready.
+pub fn Game.back_up(edit self) {
+  if not @can_back_up() { return }
+  @performance.back_up()
+  @stage = :paused
+}
+
 pub fn Game.tick(edit self) {
   claim if old @stage is not :playing { self == old self }
   claim if old @is_watching { @is_watching and @stage is not :review }

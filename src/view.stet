@@ -71,6 +71,7 @@ fn handle_play(edit state: Game) {
   if ui.is_pressed(:right) { steer(edit state, :right) }
   if ui.is_pressed(:char('h')) { state.toggle_hints() }
   if ui.is_pressed(:char('t')) { state.toggle_half_speed() }
+  if ui.is_pressed(:char('b')) { state.back_up() }
   if state.is_watching and ui.is_pressed(:enter) { state.restart() }
   if ui.is_pressed(:char('p')) or ui.is_pressed(:escape) { state.pause() }
 }
@@ -82,6 +83,7 @@ fn steer(edit state: Game, wanted: Direction) {
 
 fn handle_pause(edit state: Game) {
   if ui.is_pressed(:char('p')) or ui.is_pressed(:escape) { state.resume() }
+  if ui.is_pressed(:char('b')) { state.back_up() }
   if ui.is_pressed(:char('t')) { state.toggle_half_speed() }
   if ui.is_pressed(:char('a')) { state.restart() }
   if ui.is_pressed(:char('m')) { state.leave_tune() }
@@ -114,11 +116,12 @@ fn draw(state: Game) -> Frame {
 
 fn key_help(state: Game) -> Text {
   tempo = if state.phrase is none { "" } else { "  t tempo" }
+  back = if state.can_back_up() { "  b back up" } else { "" }
   match state.stage {
     :title => "↑↓ level  enter play  {practice_help(state)}  w watch the old fiddler"
     :playing if state.is_watching => "enter take a turn yourself{tempo}  p pause"
     :playing => "↑ faster  ↓ slower  space press  ←→ reverse  h hints{tempo}  p pause"
-    :paused => "p carry on  a again{tempo}  {practice_help(state)}  m menu"
+    :paused => "p carry on{back}  a again{tempo}  {practice_help(state)}  m menu"
     :review => "enter {what_follows(state)}  a again  w watch the old fiddler  m menu"
   }
 }

@@ -132,16 +132,26 @@ fn Player.hints(self) -> List<(Int, Call)> {
 fn Player.perform(edit self) { @play(@hints()) }
 
 fn Player.play(edit self, calls: [(Int, Call)]) {
-  for (tick, call) in calls {
-    @press("", ticks: @state.performance.start + tick - @state.performance.now())
-    @press(key_for(call))
-  }
-
+  @make(calls)
   @wait_for_end()
 }
 
+fn Player.make(edit self, calls: [(Int, Call)]) {
+  for (tick, call) in calls {
+    @wait_until(tick)
+    @press(key_for(call))
+  }
+}
+
+// The ticks since the start of what's being played.
+fn Player.elapsed(self) -> Int { @state.performance.now() - @state.performance.start }
+
+fn Player.wait_until(edit self, tick: Int) {
+  @press("", ticks: (tick - @elapsed()) * if @state.is_half_speed() { 2 } else { 1 })
+}
+
 fn Player.wait_for_end(edit self) {
-  @press("", ticks: @state.performance.duration() - @state.performance.now())
+  @wait_until(@state.performance.duration() - @state.performance.start)
 }
 
 test "typing the tune's bowing earns a full score and the next level" {
@@ -637,4 +647,138 @@ test "a practice's review suggests nothing" {
   var player = Player.practicing("2")
   player.wait_for_end()
   expect player.screen().lines()[14].trim() == "1-2 practice a phrase"
+}
+
+fn Player.is_paused_at(edit self, tick: Int, gauge: Str) -> Bool {
+  screen = @screen()
+  @elapsed() == tick and screen.contains("Paused") and screen.contains(" {gauge}")
+}
+
+// The review's chart, with the rows above and below it that mark running short.
+fn Player.chart(edit self) -> Text { @screen().lines()[2..12].join("\n") }
+
+test "b goes back no further than the start, and forgets a call at that very moment" {
+  var player = Player.practicing("2")
+  player.press("r", ticks: 40)
+  expect player.screen().contains("Pileup! 6 down")
+
+  player.press("b")
+  expect player.is_paused_at(0, "11 m →") and player.order() == Order { pace: 2 }
+  expect not player.screen().contains("Pileup!")
+
+  (state, screen) = (copy player.state, player.screen())
+  player.press("b", ticks: 10)
+  expect player.state == state and player.screen() == screen
+
+  player.press("p")
+  player.perform()
+  expect player.heading().ends_with("3/3 score 100") and player.screen().contains("nobody fell")
+  expect not player.chart().contains("@")
+}
+
+test "whoever was down at the moment gone back to is down again, for as long" {
+  var player = Player.practicing("2")
+  player.press("r", ticks: 80)
+  expect player.screen().contains("Pileup! 4 down")
+
+  player.press("b")
+  expect player.is_paused_at(20, "18 m ←") and player.screen().contains("Pileup! 6 down")
+
+  player.press("p")
+  player.wait_for_end()
+  expect player.heading().ends_with("score 22") and player.screen().contains("there were 6 falls")
+
+  var straight = Player.practicing("2")
+  straight.play([(0, :reverse)])
+  expect player.state == straight.state
+}
+
+test "b goes back from a pause too" {
+  var player = Player.practicing("2")
+  player.make(player.hints()[..4])
+  player.wait_until(120)
+  expect player.order().pace == 3
+
+  player.press("pb")
+  expect player.is_paused_at(60, "5 m →") and player.order() == Order { pace: 2 }
+}
+
+test "b takes back a pileup in the long note, by the tune's seconds at either speed" {
+  (keys, is_half_speed) = each(("1", false), ("1tpp", true))
+  var player = Player.practicing(keys)
+  player.make(opening_calls + [(360, :reverse)])
+  player.wait_until(400)
+  expect player.screen().contains("Pileup!")
+
+  player.press("b")
+  expect player.is_paused_at(340, "17 m →") and not player.screen().contains("Pileup!")
+  expect player.screen().contains("half speed") == is_half_speed
+
+  player.press("p")
+  player.wait_for_end()
+  expect player.heading().ends_with("3/3 score 100") and player.screen().contains("nobody fell")
+  expect player.entries()[4] == "3 mp sweet needs 18 m had 23 m used 18 m"
+}
+
+test "each b goes back again, and the review has nothing of the running short" {
+  var player = Player.practicing("1")
+  player.make(opening_calls + [(340, :faster), (340, :faster)])
+  player.wait_until(440)
+  expect player.screen().contains("Out of hair!")
+
+  for (tick, pace, gauge, long_note) in [
+    (380, 4, "10 m →", ""),
+    (320, 2, "19 m →", ""),
+    (260, 1, "25 m →", "long note: mp 18m"),
+  ] {
+    player.press("b")
+    expect player.is_paused_at(tick, gauge) and player.order() == Order { pace }
+    expect player.long_note() == long_note
+  }
+
+  player.press("p")
+  player.play([(265, :faster)])
+  expect player.heading().ends_with("3/3 score 100") and not player.chart().contains("×")
+}
+
+test "b doesn't pause a whole tune or back it up" {
+  var player = Player.at_title(seed: 0)
+  player.press("\r")
+  player.make(opening_calls[..2])
+  player.wait_until(100)
+  before = copy player.state
+  player.press("b")
+  expect player.state == before and not player.screen().contains("b back")
+
+  player.press("", ticks: 1)
+  expect player.elapsed() == 101
+}
+
+test "b does nothing outside the player's own practice, and isn't named there" {
+  var player = Player.at_title(seed: 0)
+  (opening, ticks, keys, stage) = each(
+    ("\rff", 100, "p", game.Stage.paused),
+    ("\r", 815, "", :review),
+    ("w", 100, "", :playing),
+    ("w", 100, "p", :paused),
+    ("2", 410, "w", :playing),
+    ("2", 410, "wp", :paused),
+    ("2", 410, "", :review),
+    ("2", 100, "pm", :title),
+    ("", 0, "", :title),
+  )
+  player.press(opening, ticks)
+  for key in keys.chars { player.press("{key}", ticks: 70) }
+  (state, screen) = (copy player.state, player.screen())
+  expect state.stage == stage and not screen.contains("b back")
+
+  player.press("b")
+  expect player.state == state and player.screen() == screen
+}
+
+test "the pause of the player's own practice names b, and its keys still fit" {
+  var player = Player.at_title()
+  player.press(down.repeat(4) + "5" + each("p", "b", "tb"))
+  expect player.screen().lines()[23]
+    == " p carry on  b back up  a again  t tempo  1-5 practice a phrase  m menu  q quit"
 }
