@@ -782,3 +782,58 @@ test "the pause of the player's own practice names b, and its keys still fit" {
   expect player.screen().lines()[23]
     == " p carry on  b back up  a again  t tempo  1-5 practice a phrase  m menu  q quit"
 }
+
+test "half speed and the hints stay as they were last set" {
+  var player = Player.practicing("2")
+  player.press("", ticks: 40)
+  (keys, is_half_speed, has_hints) =
+    each(("", false, true), ("t", true, true), ("h", false, false), ("hpt", true, false))
+  player.press(keys + "b")
+  expect player.elapsed() == 0 and player.screen().contains("half speed") == is_half_speed
+  expect player.screen().lines()[9].contains("↑") == has_hints
+
+  player.press("p", ticks: 20)
+  expect player.elapsed() == if is_half_speed { 10 } else { 20 }
+}
+
+test "b shows just the screen that a pause at that moment did" {
+  // The first is within a second of the reversal, so that its shout is back too.
+  moment = each(30, 45, 80)
+  var player = Player.practicing("2")
+  player.make([(0, :press), (20, :reverse)])
+  player.wait_until(moment)
+  player.press("p")
+  before = player.frame().runs()
+
+  player.press("pff r", ticks: 60)
+  player.press("sb")
+  expect player.frame().runs() == before
+}
+
+test "b stops at the end of a graded note, whose grade stands" {
+  // The first note is played too softly, and ends at tick 135.
+  var player = Player.practicing("1")
+  player.make([(40, :faster), (135, :faster)])
+  player.wait_until(155)
+  graded = copy player.state.performance.verdicts
+  expect player.heading().ends_with("1/3 score 11")
+
+  player.press(each("b", "bb", "bpb"))
+  expect player.is_paused_at(135, "25 m →") and player.order() == Order { pace: 1 }
+  expect player.heading().ends_with("1/3 score 11")
+
+  player.press("p")
+  player.wait_for_end()
+  expect player.state.performance.verdicts[..1] == graded
+}
+
+test "a note that's under way is graded without the time that was taken back" {
+  var player = Player.practicing("1"), flawless = Player.practicing("1")
+  player.make(opening_calls + [(430, :reverse)])
+  player.wait_until(464)
+  player.press("bp")
+  player.wait_for_end()
+
+  flawless.play(opening_calls)
+  expect player.screen() == flawless.screen() and player.heading().ends_with("3/3 score 100")
+}
