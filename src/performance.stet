@@ -72,6 +72,12 @@ pub type Performance {
       and if sample.position == position_after(@samples, tick) { sample.tone is :silent }
   }
 
+  // The fiddle and the samples are just what the calls that stand would give a fresh crew, so
+  // nothing is left of any time or call that was taken back.
+  claim every cue in @cues { cue.tick <= @samples.size }
+  claim @fiddle == after_cues(replayed(@cues, @samples.size), @cues, @samples.size)
+  claim is_played_by(@samples, @cues)
+
   // Whichever method records a tone, it's the one for the bow's real travel and the crew's weight.
   claim every method {
     every tick in old @samples.size..@samples.size {
@@ -171,15 +177,18 @@ pub fn Performance.current_note(self) -> Note? {
 
 pub fn Performance.call(edit self, call: Call) {
   claim @fiddle == (old @fiddle).after_call(call) and @samples == old @samples
+  claim @cues == old @cues + [Cue { tick: @samples.size, call }]
 
   @fiddle.call(call)
-  @cues.push(Cue { tick: @now(), call })
+  @cues.push(Cue { tick: @samples.size, call })
+  proof later_cue_changes_nothing(old @cues, Cue { tick: @samples.size, call }, @samples.size)
 }
 
 pub fn Performance.step(edit self) {
   // The fiddle takes exactly one step, and what's recorded is that step's sample.
   claim @fiddle == (old @fiddle).after_step().0
   claim @samples == old @samples + [(old @fiddle).after_step().1]
+  claim @cues == old @cues
 
   ending = @notes.get(@verdicts.size)
   @samples.push(@fiddle.step())
@@ -190,6 +199,8 @@ pub fn Performance.step(edit self) {
 
 // The fiddle once the bowing's calls for that tick have been made, in order.
 pub spec fn after_cues(start: Fiddle, bowing: [Cue], tick: Int) -> Fiddle {
+  claim if every cue in bowing { cue.tick != tick } { result == start }
+
   latest = bowing.last() else return start
   before = after_cues(start, bowing[..bowing.size - 1], tick)
   if latest.tick == tick { before.after_call(latest.call) } else { before }
@@ -205,6 +216,44 @@ pub spec fn replayed(bowing: [Cue], ticks: Int) -> Fiddle {
 pub spec fn is_played_by(samples: [Sample], bowing: [Cue]) -> Bool {
   every tick, sample in samples {
     sample == after_cues(replayed(bowing, tick), bowing, tick).after_step().1
+  }
+}
+
+// A call changes nothing that came before it.
+proof fn later_cue_changes_nothing(cues: [Cue], later: Cue, ticks: Int) {
+  require ticks <= later.tick
+  claim replayed(cues + [later], ticks) == replayed(cues, ticks)
+  claim every tick in 0..ticks {
+    after_cues(replayed(cues + [later], tick), cues + [later], tick)
+      == after_cues(replayed(cues, tick), cues, tick)
+  }
+
+  if ticks > 0 { later_cue_changes_nothing(cues, later, ticks - 1) }
+}
+
+spec fn cues_before(cues: [Cue], moment: Int) -> [Cue] { cues.filter(cue => cue.tick < moment) }
+
+// Forgetting the calls from some moment on changes nothing that came before it.
+proof fn forgetting_changes_nothing(cues: [Cue], moment: Int, ticks: Int) {
+  require ticks <= moment
+  claim replayed(cues_before(cues, moment), ticks) == replayed(cues, ticks)
+  claim every tick in 0..ticks {
+    after_cues(replayed(cues_before(cues, moment), tick), cues_before(cues, moment), tick)
+      == after_cues(replayed(cues, tick), cues, tick)
+  }
+
+  if ticks > 0 {
+    forgetting_changes_nothing(cues, moment, ticks - 1)
+    earlier_cues_are_kept(replayed(cues, ticks - 1), cues, moment, ticks - 1)
+  }
+}
+
+proof fn earlier_cues_are_kept(start: Fiddle, cues: [Cue], moment: Int, tick: Int) {
+  require tick < moment
+  claim after_cues(start, cues_before(cues, moment), tick) == after_cues(start, cues, tick)
+
+  if cues.size > 0 {
+    earlier_cues_are_kept(start, cues[..cues.size - 1], moment, tick)
   }
 }
 
@@ -226,8 +275,20 @@ pub fn Performance.follow(edit self, bowing: [Cue]) {
 // Goes back 3 seconds, as if they had never been played, and forgets the calls from then on. A note
 // is graded only once, so this stops at the end of the latest that has been, or else at the start.
 pub fn Performance.back_up(edit self) {
+  // It goes back 3 seconds, unless the start or the end of a graded note comes first.
+  claim old @samples.size - 60 <= @samples.size <= old @samples.size
+  claim @samples.size == old @samples.size - 60
+    or @samples.size == @start
+    or any i in 0..@verdicts.size { @samples.size == @notes[i].end }
+  claim @samples == (old @samples)[..@samples.size] and @verdicts == old @verdicts
+
+  // The bow, the crew and the order are as they were then, before any call at that very moment.
+  claim @fiddle == replayed(old @cues, @samples.size)
+  claim @cues == cues_before(old @cues, @samples.size)
+
   graded_until = if @verdicts.is_empty() { 0 } else { @notes[@verdicts.size - 1].end }
   moment = max(@now() - back_up_ticks, max(@start, graded_until))
+  proof forgetting_changes_nothing(@cues, moment, moment)
   @cues.retain(cue => cue.tick < moment)
   @samples.truncate(moment)
   @fiddle = fiddle_at(moment, @notes, @cues)
@@ -236,8 +297,15 @@ pub fn Performance.back_up(edit self) {
 // The same calls always play out the same way, so an earlier fiddle can be had by playing them
 // again.
 fn fiddle_at(moment: Size, notes: Melody, cues: [Cue]) -> Fiddle {
+  claim result == replayed(cues, moment)
+
   var again = Performance.new(notes)
-  while again.now() < moment { again.follow(cues) }
+  while again.now() < moment {
+    invariant again.fiddle == replayed(cues, again.samples.size)
+
+    again.follow(cues)
+  }
+
   again.fiddle
 }
 
