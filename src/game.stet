@@ -39,6 +39,16 @@ pub type Game {
       and @performance.notes == @tune.notes[3 * number - 3..3 * number]
   }
 
+  // A whole tune is never backed up. It only goes on, or begins again with a fresh fiddle.
+  claim every method {
+    if @phrase is none and @performance != Performance.new(@tune.notes) {
+      @performance.samples.size >= old @performance.samples.size
+        and @performance.samples[..old @performance.samples.size] == old @performance.samples
+        and @performance.cues.size >= old @performance.cues.size
+        and @performance.cues[..old @performance.cues.size] == old @performance.cues
+    }
+  }
+
 pub fn Game.new(seed: Seed) -> Game {
   first = Tune.compose(:barn, seed)
   Game { tune: first, performance: Performance.new(first.notes) }
@@ -148,6 +158,13 @@ pub fn Game.can_back_up(self) -> Bool {
 
 // This pauses, so that the player can get ready.
 pub fn Game.back_up(edit self) {
+  // It changes nothing else, such as half speed or the hints, and does nothing anywhere else.
+  claim if old @phrase is not none and not old @is_watching and old @stage is :playing | :paused {
+    self == Game { ..old self, stage: :paused, performance: (old @performance).after_backing_up() }
+  } else {
+    self == old self
+  }
+
   if not @can_back_up() { return }
   @performance.back_up()
   @stage = :paused

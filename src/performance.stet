@@ -294,6 +294,13 @@ pub fn Performance.back_up(edit self) {
   @fiddle = fiddle_at(moment, @notes, @cues)
 }
 
+// This lets a claim say exactly what backing up does.
+pub fn Performance.after_backing_up(self) -> Performance {
+  var next = copy self
+  next.back_up()
+  next
+}
+
 // The same calls always play out the same way, so an earlier fiddle can be had by playing them
 // again.
 fn fiddle_at(moment: Size, notes: Melody, cues: [Cue]) -> Fiddle {
