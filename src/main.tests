@@ -68,6 +68,29 @@ test "a phrase at half speed can be played perfectly by typing against the clock
   expect last_screen().contains("No note ran short, and nobody fell.") == is_over
 }
 
+test "a pileup late in the last phrase can be taken back, and the phrase finished perfectly" {
+  run_as_written()
+  Env.arguments = ["--seed", "4242"]
+  Stdin.after(1s, "\x1b[B".repeat(4) + "5")
+
+  // The practice starts at tick 1620, and has had its last hint by the reversal, at 2100.
+  for cue in Tune.compose(:royal, 4242).bowing {
+    if cue.tick >= 1620 {
+      Stdin.after(1025ms + 50ms * (cue.tick - 1620), key_for(cue.call))
+    }
+  }
+
+  Stdin.after(25_025ms, "r")
+  Stdin.after(27_025ms, "b")
+  Stdin.after(40s, "p")
+
+  // It carries on from 23 seconds, of 28.
+  (quitting, is_over) = each((44_975ms, false), (45_025ms, true))
+  Stdin.after(quitting, "q")
+  expect main() == 0 and last_screen().contains("3/3  score 100")
+  expect last_screen().contains("No note ran short, and nobody fell.") == is_over
+}
+
 test "a seed that's out of range is refused" {
   Env.arguments = ["--seed", each("-1", "1000000", "reel")]
   expect main() == 2

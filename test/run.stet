@@ -1,5 +1,6 @@
 // Types into the built program, PROGRAM, on a terminal of its own, and checks what it draws.
-// It plays one tune badly, in real time, which takes about 40 seconds, and then starts a practice.
+// It plays one tune badly, in real time, which takes about 40 seconds, and then starts a practice
+// and backs it up.
 import exec
 import net
 import settings
@@ -36,6 +37,8 @@ fn main() {
   wait_for(terminal, edit screen, "Practicing phrase 2")
   wait_for(terminal, edit screen, "half speed")
   wait_for(terminal, edit screen, "long note: ")
+  terminal.add("b".bytes)
+  wait_for(terminal, edit screen, "p carry on  b back up")
   terminal.add("q".bytes)
 
   // Read to the end, since it can't end while the terminal's buffer is full.
