@@ -54,6 +54,8 @@ Phrase 1 starts where the tune does. Any other starts 3 seconds before the previ
 
 `t` switches half speed on or off, and it stays as you left it for later practices. Only the clock slows, so the times and speeds on the screen are still the tune's. Whole tunes always run at full speed.
 
+`b` backs up 3 of the tune's seconds, in your own practice or in its pause, and leaves it paused until you press `p`. The bow, the crew, the standing order, the ribbon and the gauges are as they were then, and your calls from that moment on are forgotten. The review shows nothing of the time that you took back. Press it as often as you like, at no cost. It stops at the practice's start, and at the end of a note that has been graded, since a grade never changes. So back up before the note ends. Half speed and the hints stay as you set them, and a whole tune can't be backed up.
+
 A practice's review charts just that stretch of the tune, and shows where the hair went, with the old fiddler's figures under yours:
 
 ```
@@ -78,6 +80,7 @@ There, or in a pause, `a` starts the phrase again. In the review, `w` watches th
 - **The hair gauge's number** is the hair that's left toward the end that you called, rounded down to a whole meter.
 - **The score** follows from the grades, and is 100 only if every note is sweet. A score of 60 or more in a whole tune makes the next tune one level harder, up to the last, and a lower one doesn't. Watching earns no review.
 - **A practice** starts at the moment given above, with the bow, the crew and the order exactly as the old fiddler's bowing leaves them. From there it's played and graded by the same rules as a whole tune, and only its own three notes are graded. If it's played just as the hints play it, every note is sweet, nobody falls and the bow never runs short. Neither starting a practice nor any key in one, its pause or its review changes the tune or the level.
+- **Backing up** goes back 3 seconds, or to the practice's start or the end of the latest graded note if that's nearer, and pauses. The calls from that moment on are forgotten, and the earlier ones are kept. The bow, the crew, the order and the record of what was played are then exactly what the calls that stand would give a fresh crew, and they go on that way. No grade changes, and nor do half speed and the hints. Anywhere but in the player's own practice or its pause, backing up does nothing, and nothing else takes back any of a whole tune, short of starting afresh. That `b` is its key, that the pause names it, and that the screen looks as it did then, are only tested.
 - **The suggested phrase** has the fewest points, and is the earliest on a tie. There's none exactly when the score is 100.
 - **The coming long note** is the first that hasn't begun, and there's none exactly when they all have.
 - **Had and used.** Each tick records the hair that was left before it, toward the end that had been called. "Had" rounds that down, and "used" rounds the travel both ways to the nearest meter. That each entry takes them from the right note and the right player is only tested.
