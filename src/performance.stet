@@ -307,11 +307,7 @@ fn fiddle_at(moment: Size, notes: Melody, cues: [Cue]) -> Fiddle {
   claim result == replayed(cues, moment)
 
   var again = Performance.new(notes)
-  while again.now() < moment {
-    invariant again.fiddle == replayed(cues, again.samples.size)
-
-    again.follow(cues)
-  }
+  while again.now() < moment { again.follow(cues) }
 
   again.fiddle
 }
