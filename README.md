@@ -71,24 +71,25 @@ There, or in a pause, `a` starts the phrase again. In the review, `w` watches th
 
 ## What's proved
 - **The bow** never travels beyond either end. It goes at the crew's average speed, and runs short exactly when that would take it past an end.
-- **The tone** comes from how far the bow really moved and from the crew's total weight on it, and that tone is the one that's recorded and graded. Making a call moves nobody by itself. A still bow is silent, full weight scrapes at a stroll, and more speed or weight never makes a clean tone softer. The exact boundaries between tones, and how quickly each villager responds, are only tested.
-- **Grades.** A note is graded exactly when it ends, from its own ticks, and its grade never changes. Each grade takes just the share of the note that NOTES.md gives, and so a note that's held right throughout is sweet, and one with no clean tone is lost.
-- **Faults.** A verdict is "ran short" exactly when the bow ran short during that note. Otherwise it's "broken by a turn" exactly when the note is split, as NOTES.md defines it, and the bow really moved both ways during it. Any other split note fell silent, scraped or whistled, and is never too soft or too loud. Which of those three is named, and which fault a note that isn't split gets, are only tested.
-- **Falls.** Nobody falls before the first reversal. After a reversal that's called when nobody is going faster than a stroll, nobody falls until the next one, whatever else is called before or after. That includes a crew that the bow's end has stopped, whatever the standing order. That a sudden reversal does cause a pileup, and how long people stay down, are only tested.
-- **The review** draws a `×` on its chart for every tick of the tune or the practice that ran short, and for no other. Each note has columns of its own there, which hold its own marks and no others. Every note gets an entry, which says "ran short", "broken by a turn", "too soft" or "too loud" exactly when its verdict does.
-- **The ribbon** draws each column from a tone that was recorded in that column's quarter of a second, and never hides that the bow ran short or the tone broke, however briefly. Each kind of trouble has its own mark, and a louder tone is always thicker.
+- **The tone** that's graded comes from how fast the bow really moves and from the crew's total weight on it. Making a call moves nobody by itself. A still bow is silent, full weight scrapes at a stroll, and more speed or weight never makes a clean tone softer. The exact boundaries between tones, and how quickly each villager responds, are only tested.
+- **Grades.** A note is graded when it ends, from just what was played during it, and its grade never changes. What counts is its best unbroken stretch of clean tone, in which a loudness that's one step out counts half. It's sweet from 85% of the note, fair from 60% and rough from 30%, and otherwise lost. A note that ran short is fair at best.
+- **Faults.** A note's fault is "ran short" exactly when the bow ran short during it. A note is *split* if its clean tone stops and begins again, and no stretch lasts 85% of it. Unless it ran short, a note is "broken by a turn" exactly when it's split and the bow really moved both ways during it. Any other split note fell silent, scraped or whistled, and is never too soft or too loud. Which of those three is named, and which fault a note that isn't split gets, are only tested.
+- **Falls.** Nobody falls before the first reversal. If you reverse when nobody is going faster than a stroll, nobody falls until the next reversal, whatever else you call. That includes a crew that the bow's end has stopped, whatever the standing order. That a sudden reversal does cause a pileup, and how long people stay down, are only tested.
+- **The review** has a `×` on its chart for every moment that the bow ran short, and for no other. Each note has columns of its own there, and a `×` in them is always that note's. Every note gets an entry, which says "ran short", "broken by a turn", "too soft" or "too loud" exactly when that's its fault.
+- **The ribbon** draws each column from a tone that was played in that quarter of a second, and never hides that the bow ran short or the tone broke, however briefly. Each kind of trouble has its own mark, and a louder tone is always thicker.
 - **The hair gauge's number** is the hair that's left toward the end that you called, rounded down to a whole meter.
-- **The score** follows from the grades, and is 100 only if every note is sweet. A score of 60 or more in a whole tune makes the next tune one level harder, up to the last, and a lower one doesn't. Watching earns no review.
-- **A practice** starts at the moment given above, with the bow, the crew and the order exactly as the old fiddler's bowing leaves them. From there it's played and graded by the same rules as a whole tune, and only its own three notes are graded. If it's played just as the hints play it, every note is sweet, nobody falls and the bow never runs short. Neither starting a practice nor any key in one, its pause or its review changes the tune or the level.
-- **Backing up** goes back 3 seconds, or to the practice's start or the end of the latest graded note if that's nearer, and pauses. The calls from that moment on are forgotten, and the earlier ones are kept. The bow, the crew, the order and the record of what was played are then exactly what the calls that stand would give a fresh crew, and they go on that way. No grade changes, and nor do half speed and the hints. Anywhere but in the player's own practice or its pause, backing up does nothing, and nothing else takes back any of a whole tune, short of starting afresh. That `b` is its key, that the pause names it, and that the screen looks as it did then, are only tested.
+- **The score** follows from the grades, and is 100 only if every note is sweet. A score of 60 or more in a whole tune makes the next tune one level harder, up to the last, and a lower one doesn't.
+- **Watching** to the end earns no review. That taking over with Enter starts afresh, with none of the old fiddler's grades, is only tested.
+- **A practice** starts at the moment given above, with the bow, the crew and the order exactly as the old fiddler has them. From there it's played and graded by the same rules as a whole tune, and only its own three notes are graded. If you make just the old fiddler's calls, each on time, every note is sweet, nobody falls and the bow never runs short. Neither starting a practice nor any key in one, its pause or its review changes the tune or the level.
+- **Backing up** goes back 3 seconds, or to the practice's start or the end of the latest graded note if that's nearer, and pauses. The calls from that moment on are forgotten, and the earlier ones are kept. The bow, the crew and the order go on exactly as if you had only just reached that moment. No grade changes, and nor do half speed and the hints. Backing up does nothing outside your own practice and its pause, and nothing takes back any of a whole tune, short of starting afresh.
 - **The suggested phrase** has the fewest points, and is the earliest on a tie. There's none exactly when the score is 100.
 - **The coming long note** is the first that hasn't begun, and there's none exactly when they all have.
-- **Had and used.** Each tick records the hair that was left before it, toward the end that had been called. "Had" rounds that down, and "used" rounds the travel both ways to the nearest meter. That each entry takes them from the right note and the right player is only tested.
+- **Had and used.** "Had" is the hair that was left toward the end that you'd called, rounded down. "Used" is the travel both ways, to the nearest meter. That each entry takes them from the right note and the right player is only tested.
 
-The proofs about the review, the ribbon and the hair gauge stop at what they ask to have drawn. That it ends up on the screen, in the right place and with nothing over it, is only tested. So are the ribbon's colors, the review's count of the notes that ran short, and the showing of the suggested phrase and the coming long note.
+These proofs stop short of the screen. It's only tested that each screen is given your playing and not the old fiddler's, and that what's worked out above is shown, in the right place and with nothing over it. That includes the grades and the score as they're printed, and how the screen looks after backing up.
 
 ## What's checked as it runs
 Before any tune is offered, a fresh crew plays its bowing through, and has to get every note sweet with no pileup and no running short. It's proved that no tune skips this check, that the check asks for all three, and that you then get the same notes and the same fresh fiddle. That the composer always finds such a tune, and that a player who's a tenth of a second out can still play it, are only tested.
 
 ## What's only tested
-Besides what's named above: what each key and call asks for, the clock and half speed, the hints, the rest of the gauges, the picture of the crew, and the other screens.
+Besides what's named above: what each key and call asks for, the clock and half speed, the hints, the rest of the gauges and of the review, the ribbon's colors, the picture of the crew, and the other screens. It's tested that the review's chart marks a pileup, but not that the `@` is in the right place.
