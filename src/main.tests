@@ -1,6 +1,7 @@
 // These tests run the real main on a fake terminal. Time is simulated, so waiting takes no time.
 import sockets { FakeSignals }
 import system { FakeEnv, FakeLog, FakeStdin, FakeStdout }
+import tasks
 import unix { FakeTerminal }
 import extra/tui
 import ./order { Call }
@@ -112,4 +113,59 @@ test "the terminal is put back after SIGTERM" {
 test "it says so if there's no terminal" {
   Terminal.attached = false
   expect main() == 1 and Log.lines.any(line => line.contains("can't use the terminal"))
+}
+
+// A terminal that takes no output between each of these pairs of times, as under flow control.
+type HeldTerminal { holds: List<(MonotonicTime, MonotonicTime)> }
+
+// The times count from now, and are in order.
+fn HeldTerminal.new(holds: [(Duration, Duration)]) -> HeldTerminal {
+  now = Clock.monotonic()
+  HeldTerminal { holds: holds.map(((from, until)) => (now + from, now + until)) }
+}
+
+HeldTerminal is Stdout {
+  forward write, flush
+
+  fn write_unbuffered(self, data: [u8], more_ms: Int) -> Stdout.write_unbuffered {
+    for (from, until) in @holds {
+      now = Clock.monotonic()
+      if from <= now < until and tasks.sleep(until - now) is not :woke { return :canceled }
+    }
+
+    Stdout.write_unbuffered(data, more_ms)
+  }
+}
+
+// Plays Barn practice #0 with the terminal held between those times, and quits just afterward.
+fn screen_after_hold(from: Duration, until: Duration) -> Text {
+  Env.arguments = ["--seed", "0"]
+  Stdin.after(until + 25ms, "q")
+  with Stdout = HeldTerminal.new([(from, until)]) { expect main() == 0 }
+  last_screen()
+}
+
+test "a practice waits for a terminal that's held for 3 seconds" {
+  run_as_written()
+  Stdin.after(0s, "1")
+  Stdin.after(2025ms, "f")
+  Stdin.after(2775ms, "f")
+  screen = screen_after_hold(6s, 9s)
+  expect screen.contains(" 23 m →") or screen.contains(" 22 m →")
+  expect screen.contains("0/3  score") and not screen.contains("Paused")
+}
+
+test "p stops the tune where the terminal was held" {
+  run_as_written()
+  Stdin.after(0s, "\rf")
+  Stdin.after(9s, "p")
+  screen = screen_after_hold(1s, 17s)
+  for text in ["Paused", " 29 m →", "0/6  score"] { expect screen.contains(text) }
+}
+
+test "a whole tune doesn't go by while the terminal is held" {
+  run_as_written()
+  Stdin.after(0s, "\rf")
+  screen = screen_after_hold(1s, 45s)
+  for text in ["p pause", " 29 m →", "0/6  score"] { expect screen.contains(text) }
 }
