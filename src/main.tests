@@ -169,3 +169,94 @@ test "a whole tune doesn't go by while the terminal is held" {
   screen = screen_after_hold(1s, 45s)
   for text in ["p pause", " 29 m →", "0/6  score"] { expect screen.contains(text) }
 }
+
+// What's being played, and by whom. Half speed makes no difference to a whole tune.
+data Playing { is_practice: Bool, is_half_speed: Bool, is_watching: Bool }
+
+fn Playing.tick_time(self) -> Duration {
+  if @is_practice and @is_half_speed { 100ms } else { 50ms }
+}
+
+// Runs the game from the start of the playing until it's told to quit, on a terminal with those
+// holds. The bow begins at rest in the whole tune, and on the move in the practice.
+fn Playing.run(self, holds: [(Duration, Duration)]) -> Game {
+  var state = Game.new(0)
+  state.practice(2)
+  if @is_half_speed { state.toggle_half_speed() }
+  if not @is_practice { state.start() }
+  if @is_watching { state.watch() }
+
+  with Stdout = HeldTerminal.new(holds) { expect run_on_screen(edit state) is :quit }
+  state
+}
+
+type Key = call(Call) | p | escape
+type FewKeys = List<Key> where it.size <= 8
+type EarlyTick = Int where 0 <= it <= 60
+
+test "in any hold the tune stops within a quarter of a second, takes every key, and carries on" (
+  playing: Playing,
+  held_at: EarlyTick,
+  keys: FewKeys,
+  longer: u8,
+) {
+  run_as_written()
+
+  // These times keep clear of the ticks, so that nothing depends on which of two comes first.
+  from = playing.tick_time() * held_at + 25ms
+  until = from + 100ms * (keys.size + longer) + 10ms
+  var calls = List<Call>(), is_paused = false
+  for index, key in keys {
+    Stdin.after(from + 100ms * (index + 1), match key {
+      :call(call) => key_for(call)
+      :p => "p"
+      :escape => "\x1b"
+    })
+
+    match key {
+      :call(call) => if not is_paused { calls.push(call) }
+      :p | :escape => is_paused = not is_paused
+    }
+  }
+
+  Stdin.after(until + 1s, "q")
+  state = playing.run([(from, until)])
+  expect (state.stage is :paused) == is_paused
+
+  // It has played the last second at its usual pace, and made up none of the time that it waited.
+  played = state.performance
+  ticks_since = if is_paused { 0 } else { 1000 / playing.tick_time().ms() }
+  stopped_at = played.now() - played.start - ticks_since
+  expect held_at <= stopped_at <= held_at + 5
+
+  if not playing.is_watching {
+    made = played.cues.filter(cue => cue.tick >= played.start)
+    expect made.map(cue => cue.call) == calls
+    for cue in made { expect held_at <= cue.tick - played.start <= held_at + 5 }
+  }
+}
+
+// Each has the hundredths of a second for which the terminal takes output, and then for which it
+// doesn't.
+type FewStalls = List<(u8, u8)> where it.size <= 8
+
+// All that's sent to the terminal while the old fiddler plays a phrase through.
+fn output_through(stalls: FewStalls) -> List<u8> {
+  var holds = List<(Duration, Duration)>(), time = 0s
+  for (taking, held) in stalls {
+    from = time + 10ms * taking
+    time = from + 10ms * held
+    holds.push((from, time))
+  }
+
+  sent_before = Stdout.out.size
+  Stdin.after(1m, "q")
+  state = Playing { is_practice: true, is_half_speed: false, is_watching: true }.run(holds)
+  expect state.stage == :title
+  copy Stdout.out[sent_before..]
+}
+
+test "a terminal that can't keep up is sent every frame all the same" (stalls: FewStalls) {
+  run_as_written()
+  expect output_through(stalls) == output_through([])
+}

@@ -313,12 +313,25 @@ test "the review charts the old fiddler's journey, even if the player never move
   }
 }
 
-test "a terminal that can't keep up slows the tune down, and skips nothing" {
+test "a timer that's late plays just one tick, and skips nothing" {
   var player = Player.new()
   for frames in 1..=3 {
     player.session.advance(1s)
     _ = player.screen()
     expect player.state.performance.now() == frames
+  }
+}
+
+// A stall can only be noticed when there's something to send.
+test "the screen changes every quarter of a second, even with the bow still and no hints" {
+  var player = Player.at_title(seed: each(0, 4242))
+  player.press(down.repeat(each(0..5)) + each("\r", "2"))
+  if player.state.shows_hints { player.press("h") }
+  while player.state.stage is :playing {
+    for _ in 0..4 { player.state.tick() }
+    before = player.screen()
+    player.state.tick()
+    expect player.screen() != before
   }
 }
 
