@@ -17,6 +17,7 @@
 11. Practicing never earns a level, and never changes which tune I'm on.
 12. After backing up, the bow and the crew go on exactly as if I had only just reached that moment.
 13. A whole tune can never be backed up.
+14. While the terminal takes no output, the tune waits for me, and none of my keys is lost.
 
 ## Other rules
 - "Press" is a switch: calling it again tells the crew to ease off.
@@ -50,4 +51,5 @@
 - `b` always pauses the player's own practice and forgets the calls from the moment gone back to, even when there's no time left to take back.
 - Time that was taken back counts as never played, in the review and in the grade of a note that was under way.
 - A long note has begun, and so leaves the "long note" line, at the moment that its "had" is read.
-- The tune waits while the terminal is too small. On a terminal that can't keep up, it slows down and skips nothing.
+- The tune waits while the terminal is too small.
+- Quitting or suspending during a stall takes effect once the terminal has taken all that was drawn.

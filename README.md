@@ -26,6 +26,10 @@ It needs a UTF-8 terminal of at least 80 by 24. It makes no sound and saves noth
     tmp/main            # a random tune
     tmp/main --seed 2   # the tune numbered #2 at each of the five levels
 
+If the terminal stops taking output, the tune goes on for at most a quarter of a second of its own time, and then waits. Keys that you press meanwhile count in order, at the moment where it stopped. It carries on by itself when the terminal does, and doesn't hurry to catch up, so on a terminal that can't keep up it slows down and skips nothing.
+
+The game can only tell that its output was taken, and not that it was shown. If the line takes output and shows it late, the tune runs ahead of your screen by as much as the line holds, and your keys count at that later moment. The game writes about 6,000 bytes a second, so a Linux pseudo-terminal that isn't being read holds about 3 seconds of play, and SSH can hold far more.
+
 ## Playing
 | Key | Call |
 |-|-|
@@ -82,6 +86,7 @@ There, or in a pause, `a` starts the phrase again. In the review, `w` watches th
 - **Watching** to the end earns no review. That taking over with Enter starts afresh, with none of the old fiddler's grades, is only tested.
 - **A practice** starts at the moment given above, with the bow, the crew and the order exactly as the old fiddler has them. From there it's played and graded by the same rules as a whole tune, and only its own three notes are graded. If you make just the old fiddler's calls, each on time, every note is sweet, nobody falls and the bow never runs short. Neither starting a practice nor any key in one, its pause or its review changes the tune or the level.
 - **Backing up** goes back 3 seconds, or to the practice's start or the end of the latest graded note if that's nearer, and pauses. The calls from that moment on are forgotten, and the earlier ones are kept. The bow, the crew and the order go on exactly as if you had only just reached that moment. No grade changes, and nor do half speed and the hints. Backing up does nothing outside your own practice and its pause, and nothing takes back any of a whole tune, short of starting afresh.
+- **A stall.** The tune never moves on while the view is told that the terminal is stalled. Noticing a stall in time, keeping the keys and carrying on afterward are only tested.
 - **The suggested phrase** has the fewest points, and is the earliest on a tie. There's none exactly when the score is 100.
 - **The coming long note** is the first that hasn't begun, and there's none exactly when they all have.
 - **Had and used.** "Had" is the hair that was left toward the end that you'd called, rounded down. "Used" is the travel both ways, to the nearest meter. That each entry takes them from the right note and the right player is only tested.

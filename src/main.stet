@@ -6,6 +6,7 @@ import io
 import screen_io { ScreenIo }
 import terminal
 import extra/term_ui as ui
+import ./backlog { Backlog, Queued }
 import ./game { Game }
 import ./tune { Seed, seed_count }
 import ./view
@@ -20,13 +21,19 @@ Options is cli.Cli {}
 // How long the program has to finish after a signal such as SIGTERM.
 const time_to_stop = 5s
 
+fn run_view(edit state: Game) -> ui.Ending {
+  options = ui.Options { uses_mouse: false }
+  with ScreenIo = Queued {} {
+    ui.run(edit state, options, (edit draft, edit provider) => with ui.View = edit provider {
+      view.show(edit draft, is_stalled: not Backlog.is_empty())
+    })
+  }
+}
+
 // Takes over the terminal, runs the view until it ends, and then puts the terminal back.
 fn run_on_screen(edit state: Game) -> ui.Ending {
-  options = ui.Options { uses_mouse: false }
   (ending, received) = terminal.full_screen(time_to_stop, screen => with ScreenIo = screen.io() {
-    ui.run(edit state, options, (edit draft, edit provider) => with ui.View = edit provider {
-      view.show(edit draft)
-    })
+    backlog.send_during(() => run_view(edit state))
   })
 
   // If a signal stopped the program, it exits by that signal once main has returned.

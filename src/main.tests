@@ -260,3 +260,30 @@ test "a terminal that can't keep up is sent every frame all the same" (stalls: F
   run_as_written()
   expect output_through(stalls) == output_through([])
 }
+
+test "the terminal is put back after q, Ctrl-C or SIGTERM during a hold" {
+  run_as_written()
+  Stdin.after(0s, "\rf")
+  (keys, exit_code) = each(("q", 0), ("\x03", 130), ("", 130))
+  if keys.is_empty() { Signals.after(2s, :term) } else { Stdin.after(2s, keys) }
+
+  with Stdout = HeldTerminal.new([(1s, 4s)]) { expect main() == exit_code }
+  expect Terminal.mode is :normal and last_screen().contains(" 29 m →")
+}
+
+test "Ctrl-Z during a hold gives the terminal back only after all that was drawn" {
+  run_as_written()
+  Stdin.after(0s, "\rf")
+  Stdin.after(2s, "p")
+  Stdin.after(2500ms, "\x1a")
+  Stdin.after(5s, "q")
+  with Stdout = HeldTerminal.new([(1s, 4s)]) { expect main() == 0 }
+  expect last_screen().contains("Paused")
+}
+
+test "Alt with a letter isn't Esc and then that letter" {
+  run_as_written()
+  Stdin.after(0s, "\rf")
+  Stdin.after(each(500ms, 2s), "\x1bm")
+  expect screen_after_hold(1s, 3s).contains("p pause")
+}

@@ -15,7 +15,8 @@ import ./title
 const tick_time = 1s / ticks_per_second
 
 // This runs again after every key or timer, so it changes the state only inside a handler.
-pub fn show(edit state: Game) {
+// `is_stalled` says that the terminal hasn't yet taken all that was drawn.
+pub fn show(edit state: Game, is_stalled: Bool = false) {
   if ui.is_pressed(:char('q')) { ui.quit() }
   ui.with_size((columns, rows) => {
     // The tune's timer isn't running while this shows, so the player loses nothing.
@@ -25,20 +26,23 @@ pub fn show(edit state: Game) {
       )
     }
 
-    handle_events(edit state)
+    handle_events(edit state, is_stalled)
     ui.canvas((edit frame) => {
       frame.put_frame((columns - screen_columns) / 2, (rows - screen_rows) / 2, draw(state))
     })
   })
 }
 
-fn handle_events(edit state: Game) {
+fn handle_events(edit state: Game, is_stalled: Bool) {
   // Whatever is pressed during a practice, in its pause or in its review, the tune stays the same.
   claim if old state.phrase is not none { state.tune == old state.tune }
 
+  // The music never goes on while the terminal is stalled.
+  claim if is_stalled { Game.tick never called }
+
   match state.stage {
     :title => handle_title(edit state)
-    :playing => handle_play(edit state)
+    :playing => handle_play(edit state, is_stalled)
     :paused => handle_pause(edit state)
     :review => handle_review(edit state)
   }
@@ -58,10 +62,9 @@ fn handle_digits(edit state: Game) {
   }
 }
 
-fn handle_play(edit state: Game) {
-  if ui.every("tick", if state.is_half_speed() { tick_time * 2 } else { tick_time }) {
-    state.tick()
-  }
+fn handle_play(edit state: Game, is_stalled: Bool) {
+  is_due = ui.every("tick", if state.is_half_speed() { tick_time * 2 } else { tick_time })
+  if is_due and not is_stalled { state.tick() }
 
   if ui.is_pressed(:up) or ui.is_pressed(:char('f')) { state.call(:faster) }
   if ui.is_pressed(:down) or ui.is_pressed(:char('s')) { state.call(:slower) }
