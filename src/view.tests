@@ -850,3 +850,24 @@ test "a note that's under way is graded without the time that was taken back" {
   flawless.play(opening_calls)
   expect player.screen() == flawless.screen() and player.heading().ends_with("3/3 score 100")
 }
+
+test "with Caps Lock on, the player can call, pause and quit" {
+  var player = Player.at_title(seed: 0)
+  player.press("\r", ticks: 10)
+  player.press("F", ticks: 30)
+  player.press("P")
+  expect player.is_paused_at(40, "28 m →")
+
+  player.press("Q")
+  expect player.session.has_quit()
+}
+
+test "with Caps Lock on, the player can watch, and back a practice up" {
+  var player = Player.at_title(seed: 0)
+  player.press("W")
+  expect player.state.stage == :playing and player.state.is_watching
+
+  player.press("P1", ticks: 100)
+  player.press("B")
+  expect player.is_paused_at(40, "30 m →")
+}
