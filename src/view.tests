@@ -871,3 +871,37 @@ test "with Caps Lock on, the player can watch, and back a practice up" {
   player.press("B")
   expect player.is_paused_at(40, "30 m →")
 }
+
+// Every kind of screen, by what leads to it from the menu.
+table Screen           | keys: Str | waits: Bool | more_keys: Str {
+  menu                 | ""        | false       | ""
+  tune                 | "\rff"    | false       | ""
+  tune_pause           | "\rff"    | false       | "p"
+  tune_review          | "\r"      | true        | ""
+  watched_tune         | "w"       | false       | ""
+  watched_tune_pause   | "w"       | false       | "p"
+  practice             | "2"       | false       | ""
+  practice_pause       | "2"       | false       | "p"
+  practice_review      | "2"       | true        | ""
+  watched_phrase       | "2"       | true        | "w"
+  watched_phrase_pause | "2"       | true        | "wp"
+}
+
+fn Player.at(screen: Screen) -> Player {
+  var player = Player.at_title(seed: 0)
+  player.press(screen.keys, ticks: 5)
+  while screen.waits and player.state.stage is :playing { player.state.tick() }
+  player.press(screen.more_keys)
+  player
+}
+
+test "a capital does just what its small letter does, on every screen" {
+  screen = each(Screen.all)
+  for letter in "abcdefghijklmnopqrstuvwxyz".chars {
+    var small = Player.at(screen), capital = Player.at(screen)
+    small.press("{letter}")
+    capital.press("{letter}".upper_ascii())
+    expect capital.state == small.state and capital.screen() == small.screen()
+    expect capital.session.has_quit() == small.session.has_quit()
+  }
+}
