@@ -38,7 +38,7 @@ The game can only tell that its output was taken, and not that it was shown. If 
 | Space | Press, or ease off again |
 | ← → or r | Reverse |
 
-`h` shows or hides the hints, `p` pauses and `q` quits. On the menu or in a review, `w` lets you watch the old fiddler call the tune.
+`h` shows or hides the hints, `p` pauses and `q` quits. On the menu or in a review, `w` lets you watch the old fiddler call the tune. A capital does just what its small letter does.
 
 Notes approach the line from the right, and a thicker note is louder. Each is labeled with its loudness and the hair that it takes. Make the ribbon match it:
 

@@ -17,7 +17,7 @@ const tick_time = 1s / ticks_per_second
 // This runs again after every key or timer, so it changes the state only inside a handler.
 // `is_stalled` says that the terminal hasn't yet taken all that was drawn.
 pub fn show(edit state: Game, is_stalled: Bool = false) {
-  if ui.is_pressed(:char('q')) { ui.quit() }
+  if is_letter_pressed('q') { ui.quit() }
   ui.with_size((columns, rows) => {
     // The tune's timer isn't running while this shows, so the player loses nothing.
     if columns < screen_columns or rows < screen_rows {
@@ -48,11 +48,16 @@ fn handle_events(edit state: Game, is_stalled: Bool) {
   }
 }
 
+// A capital counts too, since Caps Lock may be on.
+fn is_letter_pressed(small: Char) -> Bool {
+  ui.is_pressed(:char(small)) or ui.is_pressed(:char(small.upper_ascii()))
+}
+
 fn handle_title(edit state: Game) {
   if ui.is_pressed(:up) { state.change_level(-1) }
   if ui.is_pressed(:down) { state.change_level(1) }
   if ui.is_pressed(:enter) { state.start() }
-  if ui.is_pressed(:char('w')) { state.watch() }
+  if is_letter_pressed('w') { state.watch() }
   handle_digits(edit state)
 }
 
@@ -66,17 +71,17 @@ fn handle_play(edit state: Game, is_stalled: Bool) {
   is_due = ui.every("tick", if state.is_half_speed() { tick_time * 2 } else { tick_time })
   if is_due and not is_stalled { state.tick() }
 
-  if ui.is_pressed(:up) or ui.is_pressed(:char('f')) { state.call(:faster) }
-  if ui.is_pressed(:down) or ui.is_pressed(:char('s')) { state.call(:slower) }
+  if ui.is_pressed(:up) or is_letter_pressed('f') { state.call(:faster) }
+  if ui.is_pressed(:down) or is_letter_pressed('s') { state.call(:slower) }
   if ui.is_pressed(:char(' ')) { state.call(:press) }
-  if ui.is_pressed(:char('r')) { state.call(:reverse) }
+  if is_letter_pressed('r') { state.call(:reverse) }
   if ui.is_pressed(:left) { steer(edit state, :left) }
   if ui.is_pressed(:right) { steer(edit state, :right) }
-  if ui.is_pressed(:char('h')) { state.toggle_hints() }
-  if ui.is_pressed(:char('t')) { state.toggle_half_speed() }
-  if ui.is_pressed(:char('b')) { state.back_up() }
+  if is_letter_pressed('h') { state.toggle_hints() }
+  if is_letter_pressed('t') { state.toggle_half_speed() }
+  if is_letter_pressed('b') { state.back_up() }
   if state.is_watching and ui.is_pressed(:enter) { state.restart() }
-  if ui.is_pressed(:char('p')) or ui.is_pressed(:escape) { state.pause() }
+  if is_letter_pressed('p') or ui.is_pressed(:escape) { state.pause() }
 }
 
 // An arrow reverses only if it points the other way, so a key that repeats doesn't turn twice.
@@ -85,11 +90,11 @@ fn steer(edit state: Game, wanted: Direction) {
 }
 
 fn handle_pause(edit state: Game) {
-  if ui.is_pressed(:char('p')) or ui.is_pressed(:escape) { state.resume() }
-  if ui.is_pressed(:char('b')) { state.back_up() }
-  if ui.is_pressed(:char('t')) { state.toggle_half_speed() }
-  if ui.is_pressed(:char('a')) { state.restart() }
-  if ui.is_pressed(:char('m')) { state.leave_tune() }
+  if is_letter_pressed('p') or ui.is_pressed(:escape) { state.resume() }
+  if is_letter_pressed('b') { state.back_up() }
+  if is_letter_pressed('t') { state.toggle_half_speed() }
+  if is_letter_pressed('a') { state.restart() }
+  if is_letter_pressed('m') { state.leave_tune() }
   handle_digits(edit state)
 }
 
@@ -99,9 +104,9 @@ fn handle_review(edit state: Game) {
     if state.phrase is none { state.start_next_tune() } else { state.start() }
   }
 
-  if ui.is_pressed(:char('w')) { state.watch() }
-  if ui.is_pressed(:char('a')) { state.restart() }
-  if ui.is_pressed(:char('m')) { state.leave_tune() }
+  if is_letter_pressed('w') { state.watch() }
+  if is_letter_pressed('a') { state.restart() }
+  if is_letter_pressed('m') { state.leave_tune() }
   handle_digits(edit state)
 }
 
