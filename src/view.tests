@@ -905,3 +905,22 @@ test "a capital does just what its small letter does, on every screen" {
     expect capital.session.has_quit() == small.session.has_quit()
   }
 }
+
+fn Player.has_hints(edit self) -> Bool { not @screen().lines()[9].is_blank() }
+
+test "h does nothing while the old fiddler plays, or in a pause of that" {
+  var player = Player.at_title(seed: 0)
+  player.press(each("wh\r", "wphp\r"))
+  expect not player.state.is_watching and player.has_hints()
+}
+
+test "h hides the hints in the pause after b, which stays paused" {
+  var player = Player.practicing("1")
+  player.make(opening_calls[..2])
+  player.wait_until(100)
+  player.press("bh", ticks: 5)
+  expect not player.has_hints() and player.is_paused_at(40, "30 m →")
+
+  player.press("p", ticks: 5)
+  expect not player.has_hints() and player.elapsed() == 45
+}
