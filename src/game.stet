@@ -39,6 +39,13 @@ pub type Game {
       and @performance.notes == @tune.notes[3 * number - 3..3 * number]
   }
 
+  // Watching the old fiddler never changes whether the player gets hints. Choosing a level may.
+  claim every method {
+    if (old @is_watching or @is_watching) and @tune.level == old @tune.level {
+      @shows_hints == old @shows_hints
+    }
+  }
+
   // A whole tune is never backed up. It only goes on, or begins again with a fresh fiddle.
   claim every method {
     if @phrase is none and @performance != Performance.new(@tune.notes) {

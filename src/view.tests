@@ -924,3 +924,32 @@ test "h hides the hints in the pause after b, which stays paused" {
   player.press("p", ticks: 5)
   expect not player.has_hints() and player.elapsed() == 45
 }
+
+test "h switches the hints and nothing else, in just the player's own playing and its pauses" {
+  screen = each(Screen.all)
+  var player = Player.at(screen)
+  (state, shown) = (copy player.state, player.screen())
+  player.press("h")
+  if screen is :tune | :tune_pause | :practice | :practice_pause {
+    expect not player.has_hints() and player.state.stage == state.stage
+    player.press("h")
+  }
+
+  expect player.state == state and player.screen() == shown
+}
+
+test "whatever is pressed while watching, the player's hints stay as they were" (
+  choices: List<u8>,
+) {
+  var player = Player.at_title()
+  player.press(down.repeat(each(0, 2)))
+  had_hints = player.state.shows_hints
+  player.press("w")
+  for choice in choices {
+    if not player.state.is_watching or player.state.stage is :title { break }
+    events = player.session.active_events()
+    player.session.send_event(events[choice % events.size])
+    player.press("", ticks: 1)
+    expect player.state.shows_hints == had_hints
+  }
+}
