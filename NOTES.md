@@ -18,6 +18,7 @@
 12. After backing up, the bow and the crew go on exactly as if I had only just reached that moment.
 13. A whole tune can never be backed up.
 14. While the terminal takes no output, the tune waits for me, and none of my keys is lost.
+15. Watching the old fiddler never changes whether I get hints.
 
 ## Other rules
 - "Press" is a switch: calling it again tells the crew to ease off.

@@ -38,7 +38,7 @@ The game can only tell that its output was taken, and not that it was shown. If 
 | Space | Press, or ease off again |
 | ← → or r | Reverse |
 
-`h` shows or hides the hints, `p` pauses and `q` quits. On the menu or in a review, `w` lets you watch the old fiddler call the tune. A capital does just what its small letter does.
+`p` pauses and `q` quits. `h` shows or hides the hints, in your own playing or in a pause of it. On the menu or in a review, `w` lets you watch the old fiddler call the tune. A capital does just what its small letter does.
 
 Notes approach the line from the right, and a thicker note is louder. Each is labeled with its loudness and the hair that it takes. Make the ribbon match it:
 
@@ -83,7 +83,7 @@ There, or in a pause, `a` starts the phrase again. In the review, `w` watches th
 - **The ribbon** draws each column from a tone that was played in that quarter of a second, and never hides that the bow ran short or the tone broke, however briefly. Each kind of trouble has its own mark, and a louder tone is always thicker.
 - **The hair gauge's number** is the hair that's left toward the end that you called, rounded down to a whole meter.
 - **The score** follows from the grades, and is 100 only if every note is sweet. A score of 60 or more in a whole tune makes the next tune one level harder, up to the last, and a lower one doesn't.
-- **Watching** to the end earns no review. That taking over with Enter starts afresh, with none of the old fiddler's grades, is only tested.
+- **Watching** to the end earns no review. From the start of watching until your own turn has begun, nothing but choosing another level changes whether you get hints. That taking over with Enter starts afresh, with none of the old fiddler's grades, is only tested.
 - **A practice** starts at the moment given above, with the bow, the crew and the order exactly as the old fiddler has them. From there it's played and graded by the same rules as a whole tune, and only its own three notes are graded. If you make just the old fiddler's calls, each on time, every note is sweet, nobody falls and the bow never runs short. Neither starting a practice nor any key in one, its pause or its review changes the tune or the level.
 - **Backing up** goes back 3 seconds, or to the practice's start or the end of the latest graded note if that's nearer, and pauses. The calls from that moment on are forgotten, and the earlier ones are kept. The bow, the crew and the order go on exactly as if you had only just reached that moment. No grade changes, and nor do half speed and the hints. Backing up does nothing outside your own practice and its pause, and nothing takes back any of a whole tune, short of starting afresh.
 - **A stall.** The tune never moves on while the view is told that the terminal is stalled. Noticing a stall in time, keeping the keys and carrying on afterward are only tested.

@@ -75,7 +75,10 @@ fn Game.choose_tune(edit self, chosen: Level, seed: Seed) {
   @phrase = none
 }
 
-pub fn Game.toggle_hints(edit self) { @shows_hints = not @shows_hints }
+// The old fiddler's calls always show, so a watcher wouldn't see the change.
+pub fn Game.toggle_hints(edit self) {
+  if not @is_watching { @shows_hints = not @shows_hints }
+}
 
 pub fn Game.toggle_half_speed(edit self) {
   if @phrase is not none { @prefers_half_speed = not @prefers_half_speed }

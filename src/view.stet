@@ -92,6 +92,7 @@ fn steer(edit state: Game, wanted: Direction) {
 fn handle_pause(edit state: Game) {
   if is_letter_pressed('p') or ui.is_pressed(:escape) { state.resume() }
   if is_letter_pressed('b') { state.back_up() }
+  if is_letter_pressed('h') { state.toggle_hints() }
   if is_letter_pressed('t') { state.toggle_half_speed() }
   if is_letter_pressed('a') { state.restart() }
   if is_letter_pressed('m') { state.leave_tune() }
