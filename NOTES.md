@@ -1,7 +1,7 @@
 # Notes
 
 ## Open questions about the spec
-- **May `b` take back a grade?** The ticket has it go back 3 seconds, and doesn't mention grades. If a graded note ended in those seconds, that note would be graded a second time, against rules 4 and 10 and SPEC.md's "each note is graded once". So for now `b` stops at the end of the latest graded note, and a note that has ended can only be tried again with `a`. None of the ticket's cases goes back that far. If a practice may take grades back, reword those rules, and drop that stop from `Performance.back_up`.
+None.
 
 ## Rules that must always hold
 1. The bow never travels beyond either end, whatever I call.
@@ -19,6 +19,7 @@
 13. A whole tune can never be backed up.
 14. While the terminal takes no output, the tune waits for me, and none of my keys is lost.
 15. Watching the old fiddler never changes whether I get hints.
+16. The review's chart marks every pileup where it happened, and nowhere else.
 
 ## Other rules
 - "Press" is a switch: calling it again tells the crew to ease off.
@@ -50,6 +51,8 @@
 - `t` also works in a practice's pause, and while the old fiddler plays a phrase. It does nothing in a review or on the menu. In a pause of the old fiddler's phrase, `a` starts the player's own practice of it.
 - `b` goes back 3 of the tune's seconds, but never past the practice's start or the end of a note that has been graded. The previous phrase's long note gets no grade, so it doesn't stop `b`.
 - `b` always pauses the player's own practice and forgets the calls from the moment gone back to, even when there's no time left to take back.
+- The player's own practice says "b can't go back past a graded note" whenever it's paused exactly at the end of one, whether by `b` or by `p`.
+- An `@` is in the column of a moment when someone fell, at the height where the bow was then. One pileup can have several.
 - Time that was taken back counts as never played, in the review and in the grade of a note that was under way.
 - A long note has begun, and so leaves the "long note" line, at the moment that its "had" is read.
 - The tune waits while the terminal is too small.
