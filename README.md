@@ -58,7 +58,7 @@ Phrase 1 starts where the tune does. Any other starts 3 seconds before the previ
 
 `t` switches half speed on or off, and it stays as you left it for later practices. Only the clock slows, so the times and speeds on the screen are still the tune's. Whole tunes always run at full speed.
 
-`b` backs up 3 of the tune's seconds, in your own practice or in its pause, and leaves it paused until you press `p`. The bow, the crew, the standing order, the ribbon and the gauges are as they were then, and your calls from that moment on are forgotten. The review shows nothing of the time that you took back. Press it as often as you like, at no cost. It stops at the practice's start, and at the end of a note that has been graded, since a grade never changes. To try part of a note again, back up before that note ends. Half speed and the hints stay as you set them, and a whole tune can't be backed up.
+`b` backs up 3 of the tune's seconds, in your own practice or in its pause, and leaves it paused until you press `p`. The bow, the crew, the standing order, the ribbon and the gauges are as they were then, and your calls from that moment on are forgotten. The review shows nothing of the time that you took back. Press it as often as you like, at no cost. It stops at the practice's start, and at the end of a note that has been graded, since a grade never changes. A pause at just that moment says "b can't go back past a graded note". To try part of a note again, back up before that note ends. Half speed and the hints stay as you set them, and a whole tune can't be backed up.
 
 A practice's review charts just that stretch of the tune, and shows where the hair went, with the old fiddler's figures under yours:
 

@@ -160,6 +160,12 @@ pub fn Performance.is_over(self) -> Bool {
   @now() >= @duration()
 }
 
+pub fn Performance.has_just_graded(self) -> Bool {
+  claim result == any i in 0..@verdicts.size { @notes[i].end == @samples.size }
+
+  not @verdicts.is_empty() and @notes[@verdicts.size - 1].end == @now()
+}
+
 pub fn Performance.latest_sample(self) -> Sample {
   claim if @samples.size > 0 {
     result == @samples[@samples.size - 1]

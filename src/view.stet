@@ -154,6 +154,9 @@ fn draw_play(edit frame: Frame, state: Game) {
   panel.draw(edit frame, 19, state.performance)
   if state.stage is :paused {
     put_centered(edit frame, 18, " Paused ", Style { reverse: true })
+    if state.can_back_up() and state.performance.has_just_graded() {
+      frame.append(" b can't go back past a graded note", plain)
+    }
   }
 }
 

@@ -953,3 +953,49 @@ test "whatever is pressed while watching, the player's hints stay as they were" 
     expect player.state.shows_hints == had_hints
   }
 }
+
+const stop_words = "b can't go back past a graded note"
+
+test "the pause says why b has stopped at a graded note" {
+  var player = Player.practicing("1")
+  player.make(opening_calls + [(340, :faster), (340, :faster)])
+  player.wait_until(472)
+  player.press("b")
+  expect player.is_paused_at(465, "0 m →") and player.heading().contains("3/3")
+  expect player.screen().lines()[18].trim() == "Paused  {stop_words}"
+
+  (state, screen) = (copy player.state, player.screen())
+  player.press("b")
+  expect player.state == state and player.screen() == screen
+
+  player.press("p")
+  expect not player.screen().contains(stop_words)
+}
+
+test "a pause that no graded note stops b at doesn't say so" {
+  (opening, calls, ticks, key, paused_at) = each(
+    ("1", opening_calls + [(340, :faster), (340, :faster)], 440, "b", 380),
+    ("2", [], 40, "b", 0),
+    ("\r", [], 135, "p", 135),
+  )
+  var player = Player.practicing(opening)
+  player.make(calls)
+  player.wait_until(ticks)
+  player.press(key)
+  expect player.state.stage == :paused and player.elapsed() == paused_at
+  expect not player.screen().contains(stop_words)
+}
+
+test "only the player's own practice says so, when it's paused just as one of its notes ends" {
+  screen = each(Screen.tune, :watched_tune, :practice, :watched_phrase)
+  var player = Player.at(screen)
+  ends = if screen is :practice { player.state.performance.notes.map(note => note.end) } else { [] }
+  while player.state.stage is :playing {
+    expect not player.screen().contains(stop_words)
+    player.press("p")
+    expect player.screen().contains(stop_words) == ends.has(player.state.performance.now())
+    player.press("p", ticks: 1)
+  }
+
+  expect not player.screen().contains(stop_words)
+}
