@@ -99,6 +99,54 @@ test "the finished review shows every mark and no other, and counts the notes th
   expect lines[1].contains(["No note ran short", "1 note ran short", "2 notes ran short"][short])
 }
 
+// The screen's row for a position of the bow. The chart's 32 dots run from 30 m down to 0 m.
+table row_for(position: Int) -> Int {
+  26_130..=30_000 => 3
+  22_259..=26_129 => 4
+  18_388..=22_258 => 5
+  14_517..=18_387 => 6
+  10_646..=14_516 => 7
+  6775..=10_645   => 8
+  2904..=6774     => 9
+  else            => 10
+}
+
+// The column and row of every @ above the legend.
+fn pileup_marks(lines: [Text]) -> Set<(Int, Int)> {
+  var marks = Set<(Int, Int)>()
+  for row, line in lines[..13] {
+    for column, glyph in line.char_list() {
+      if glyph == '@' { marks.add((column, row)) }
+    }
+  }
+
+  marks
+}
+
+test "the finished review has an @ wherever someone fell, and nowhere else" (
+  steps: List<(Call, u8)>,
+) {
+  var bowing = at_once(List.filled(each(2..=4), Call.faster))
+  for (call, pause) in steps {
+    bowing.push(Cue { tick: bowing[bowing.size - 1].tick + pause, call })
+  }
+
+  var falls = Set<(Int, Int)>()
+  for tick, sample in rehearse(notes, bowing).samples {
+    if sample.falls > 0 { falls.add((7 + column_for(tick), row_for(sample.position))) }
+  }
+
+  expect pileup_marks(review_of(notes, bowing)) == falls
+}
+
+test "a pileup is marked at the bow's height, however far along that is" {
+  bowing = at_once([:faster, :faster]) + [Cue { tick: 20 * each(1..=14), call: :reverse }]
+  fallen = rehearse(notes, bowing).samples.filter(sample => sample.falls > 0)
+  rows = pileup_marks(review_of(notes, bowing)).map(((_, row)) => row)
+  expect not rows.is_empty()
+  expect Set.of(rows) == Set.of(fallen.map(sample => row_for(sample.position)))
+}
+
 test "a note that's short only on its last tick is named, and the next one isn't" {
   run = at_once([:faster, :faster, :faster])
   first_short = rehearse(notes, run).samples.find_where(tick => tick.is_short) else panic("no end")
@@ -264,6 +312,13 @@ test "a practice's chart is marked in its own time, over the tune's numbers" (
       expect lines[row].pad_end(80).char_list()[columns[i - 1]..columns[i]].has('×')
         == played.samples[ticks[i - 1]..ticks[i]].any(
           tick => tick.is_short and tick.position == position
+        )
+    }
+
+    for row in 3..11 {
+      expect lines[row].pad_end(80).char_list()[columns[i - 1]..columns[i]].has('@')
+        == played.samples[ticks[i - 1]..ticks[i]].any(
+          tick => tick.falls > 0 and row_for(tick.position) == row
         )
     }
   }

@@ -999,3 +999,13 @@ test "only the player's own practice says so, when it's paused just as one of it
 
   expect not player.screen().contains(stop_words)
 }
+
+test "a pileup in the long note is marked over that note, at the bow's height" {
+  var player = Player.practicing("1")
+  player.play(opening_calls + [(360, :reverse)])
+  expect player.heading().ends_with("score 77") and player.screen().contains("there were 6 falls")
+
+  lines = player.screen().lines()
+  expect player.chart().count("@") == 1 and lines[6].char_list()[61] == '@'
+  expect lines[12][..62].trim().replace("-", "").ends_with("3") and lines[12][61] == '-'
+}
