@@ -79,7 +79,7 @@ There, or in a pause, `a` starts the phrase again. In the review, `w` watches th
 - **Grades.** A note is graded when it ends, from just what was played during it, and its grade never changes. What counts is its best unbroken stretch of clean tone, in which a loudness that's one step out counts half. It's sweet from 85% of the note, fair from 60% and rough from 30%, and otherwise lost. A note that ran short is fair at best.
 - **Faults.** A note's fault is "ran short" exactly when the bow ran short during it. A note is *split* if its clean tone stops and begins again, and no stretch lasts 85% of it. Unless it ran short, a note is "broken by a turn" exactly when it's split and the bow really moved both ways during it. Any other split note fell silent, scraped or whistled, and is never too soft or too loud. Which of those three is named, and which fault a note that isn't split gets, are only tested.
 - **Falls.** Nobody falls before the first reversal. If you reverse when nobody is going faster than a stroll, nobody falls until the next reversal, whatever else you call. That includes a crew that the bow's end has stopped, whatever the standing order. That a sudden reversal does cause a pileup, and how long people stay down, are only tested.
-- **The review** has a `×` on its chart for every moment that the bow ran short, and for no other. Each note has columns of its own there, and a `×` in them is always that note's. Every note gets an entry, which says "ran short", "broken by a turn", "too soft" or "too loud" exactly when that's its fault.
+- **The review** has a `×` on its chart for every moment that the bow ran short, and for no other. Each note has columns of its own there, and a `×` in them is always that note's. It has an `@` for every moment that someone fell, in that moment's column and at the height where the bow was, and no other `@`. Which of a note's or a gap's own columns a moment gets is only tested. Every note gets an entry, which says "ran short", "broken by a turn", "too soft" or "too loud" exactly when that's its fault.
 - **The ribbon** draws each column from a tone that was played in that quarter of a second, and never hides that the bow ran short or the tone broke, however briefly. Each kind of trouble has its own mark, and a louder tone is always thicker.
 - **The hair gauge's number** is the hair that's left toward the end that you called, rounded down to a whole meter.
 - **The score** follows from the grades, and is 100 only if every note is sweet. A score of 60 or more in a whole tune makes the next tune one level harder, up to the last, and a lower one doesn't.
@@ -97,4 +97,4 @@ These proofs stop short of the screen. It's only tested that each screen is give
 Before any tune is offered, a fresh crew plays its bowing through, and has to get every note sweet with no pileup and no running short. It's proved that no tune skips this check, that the check asks for all three, and that you then get the same notes and the same fresh fiddle. That the composer always finds such a tune, and that a player who's a tenth of a second out can still play it, are only tested.
 
 ## What's only tested
-Besides what's named above: what each key and call asks for, the clock and half speed, the hints, the rest of the gauges and of the review, the ribbon's colors, the picture of the crew, and the other screens. It's tested that the review's chart marks a pileup, but not that the `@` is in the right place.
+Besides what's named above: what each key and call asks for, the clock and half speed, the hints, when a pause says why `b` stops, the rest of the gauges and of the review, the ribbon's colors, the picture of the crew, and the other screens.

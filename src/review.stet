@@ -127,6 +127,7 @@ fn draw_journey(
 // can cover them.
 fn draw_mishaps(edit frame: Frame, axis: Timeline, samples: [Sample]) {
   require samples.size <= axis.ticks
+  proved require every sample in samples { 0 <= sample.position <= bow_length }
 
   // Every tick that ran short is marked, and every mark is for such a tick.
   claim every tick, sample in samples {
@@ -141,6 +142,23 @@ fn draw_mishaps(edit frame: Frame, axis: Timeline, samples: [Sample]) {
     if mark == "×" {
       any tick in 0..samples.size {
         samples[tick].is_short and is_mark_for(axis, samples, tick, column, row)
+      }
+    }
+  }
+
+  // Likewise, every tick at which someone fell is marked, and every @ is for such a tick.
+  claim every tick, sample in samples {
+    if sample.falls > 0 {
+      any Frame.put(_, column, row, mark, _) returned _ {
+        mark == "@" and is_bow_at(axis, samples, tick, column, row)
+      }
+    }
+  }
+
+  claim before Frame.put(_, column, row, mark, _) {
+    if mark == "@" {
+      any tick in 0..samples.size {
+        samples[tick].falls > 0 and is_bow_at(axis, samples, tick, column, row)
       }
     }
   }
@@ -163,6 +181,14 @@ spec fn is_mark_for(axis: Timeline, samples: [Sample], tick: Int, column: Int, r
   0 <= tick < samples.size <= axis.ticks
     and column == chart_left + axis.column_of(tick)
     and row == if samples[tick].position == 0 { chart_top + chart_rows } else { chart_top - 1 }
+}
+
+// The cell is in that tick's column, at the height where the bow was. The chart starts in row 3,
+// and has four dots to a row, with 31 steps from its top dot at 30 m to its bottom one at 0 m.
+spec fn is_bow_at(axis: Timeline, samples: [Sample], tick: Int, column: Int, row: Int) -> Bool {
+  0 <= tick < samples.size <= axis.ticks
+    and column == 7 + axis.column_of(tick)
+    and 4 * (row - 3) * 30_000 <= 31 * (30_000 - samples[tick].position) < 4 * (row - 2) * 30_000
 }
 
 fn draw_legend(edit frame: Frame, row: Int) {
