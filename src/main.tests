@@ -264,11 +264,15 @@ test "a terminal that can't keep up is sent every frame all the same" (stalls: F
 test "the terminal is put back after q, Ctrl-C or SIGTERM during a hold" {
   run_as_written()
   Stdin.after(0s, "\rf")
+  Stdin.after(1500ms, "p")
   (keys, exit_code) = each(("q", 0), ("\x03", 130), ("", 130))
   if keys.is_empty() { Signals.after(2s, :term) } else { Stdin.after(2s, keys) }
 
   with Stdout = HeldTerminal.new([(1s, 4s)]) { expect main() == exit_code }
   expect Terminal.mode is :normal and last_screen().contains(" 29 m →")
+
+  // All that was drawn went out first.
+  expect last_screen().contains("Paused")
 }
 
 test "Ctrl-Z during a hold gives the terminal back only after all that was drawn" {
