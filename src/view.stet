@@ -17,6 +17,9 @@ const tick_time = 1s / ticks_per_second
 // This runs again after every key or timer, so it changes the state only inside a handler.
 // `is_stalled` says that the terminal hasn't yet taken all that was drawn.
 pub fn show(edit state: Game, is_stalled: Bool = false) {
+  // The music never goes on while the terminal is stalled.
+  claim if is_stalled { Game.tick never called }
+
   if is_letter_pressed('q') { ui.quit() }
   ui.with_size((columns, rows) => {
     // The tune's timer isn't running while this shows, so the player loses nothing.
@@ -36,9 +39,6 @@ pub fn show(edit state: Game, is_stalled: Bool = false) {
 fn handle_events(edit state: Game, is_stalled: Bool) {
   // Whatever is pressed during a practice, in its pause or in its review, the tune stays the same.
   claim if old state.phrase is not none { state.tune == old state.tune }
-
-  // The music never goes on while the terminal is stalled.
-  claim if is_stalled { Game.tick never called }
 
   match state.stage {
     :title => handle_title(edit state)
