@@ -32,7 +32,7 @@ table key_for(call: Call) -> Str {
 
 // The screen as it was just before the program gave the terminal back.
 fn last_screen() -> Text {
-  var screen = tui.Pane.new(80, 24, 0)
+  var screen = tui.Pane.new(Terminal.columns, Terminal.rows, 0)
   _ = screen.push(Stdout.out.cut_bytes("\x1b[?1049l").0)
   screen.frame(0).text()
 }
@@ -168,6 +168,26 @@ test "a whole tune doesn't go by while the terminal is held" {
   Stdin.after(0s, "\rf")
   screen = screen_after_hold(1s, 45s)
   for text in ["p pause", " 29 m →", "0/6  score"] { expect screen.contains(text) }
+}
+
+test "a terminal that's resized during a hold comes back playing, in its new middle" {
+  run_as_written()
+  Stdin.after(0s, "\rf")
+  for (time, columns, rows) in [(2s, 60, 20), (3s, 100, 30)] {
+    Terminal.after(time, columns, rows)
+    Signals.after(time, :winch)
+  }
+
+  screen = screen_after_hold(1s, 5s)
+  for text in [" 29 m →", "0/6  score"] { expect screen.contains(text) }
+
+  // It's 10 columns to the right and 3 rows down, with nothing left over around it.
+  lines = screen.lines()
+  margin = " ".repeat(10)
+  expect lines[3].starts_with("{margin} The Sexton's Last Lament")
+  expect lines[26].starts_with("{margin} ↑ faster") and lines[26].ends_with("p pause  q quit")
+  expect lines[3..27].all(line => line.is_blank() or line.starts_with(margin))
+  expect (lines[..3] + lines[27..]).all(line => line.is_blank())
 }
 
 // What's being played, and by whom. Half speed makes no difference to a whole tune.

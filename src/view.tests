@@ -1009,3 +1009,85 @@ test "a pileup in the long note is marked over that note, at the bow's height" {
   expect player.chart().count("@") == 1 and lines[6].char_list()[61] == '@'
   expect lines[12][..62].trim().replace("-", "").ends_with("3") and lines[12][61] == '-'
 }
+
+test "a tune that misses only its last hint earns the next level, and a phrase to practice" {
+  var player = Player.at_title(seed: 0)
+  player.press("\r")
+  hints = player.hints()
+  expect hints[hints.size - 1] == (695, :faster)
+
+  player.play(hints[..hints.size - 1])
+  lines = player.screen().lines()
+  expect player.heading().ends_with("6/6 score 88")
+  expect lines[1] == " Hats fly into the air. No note ran short, and nobody fell."
+  expect lines[14].contains("Try phrase 2,") and player.entries()[5] == "6 mf rough too soft"
+  expect lines[23].starts_with(" enter next level  ")
+}
+
+test "a tune that's given up halfway earns only a new tune" {
+  var player = Player.at_title(seed: 0)
+  player.press("\r")
+  player.play(opening_calls)
+  lines = player.screen().lines()
+  expect player.heading().ends_with("6/6 score 50")
+  expect lines[1] == " A polite cough. 3 notes ran short, and nobody fell."
+  expect lines[23].starts_with(" enter new tune  ")
+}
+
+test "the hair gauge turns red when less than 2 seconds of hair are left" {
+  (ticks, gauge, warning) = each(
+    (267, "███░░░░░░░░░░░░ 4 m →", List<Text>()),
+    (268, "██░░░░░░░░░░░░░ 3 m →", ["██", "lasts 2.0 s like this"]),
+  )
+  var player = Player.at_title(seed: 0)
+  player.press("\rff", ticks)
+  lines = player.screen().lines()
+  expect lines[20].ends_with("hair {gauge}") and lines[21].ends_with(" lasts 2.0 s like this")
+
+  red = player.frame().runs()[20..22].flat_map(runs => runs.filter(run => run.style.color == :red))
+  expect red.map(run => run.text) == warning
+}
+
+test "a larger terminal has the same screen in its middle, and a smaller one asks for room" {
+  var player = Player.at_title(seed: 0)
+  player.press("\rf", ticks: 40)
+  player.press("p")
+  usual = player.frame()
+
+  (columns, rows, across, below) = each((100, 30, 10, 3), (81, 25, 0, 0))
+  var moved = Frame.new((columns, rows))
+  moved.put_frame(across, below, usual)
+  player.session.resize((columns, rows))
+  expect player.frame().runs() == moved.runs()
+
+  player.session.resize((79, 24))
+  expect player.screen().trim() == "Forty villagers need more room: 80 columns by 24 rows."
+}
+
+test "the menu names the level's tune, and offers each of its phrases" {
+  (steps, name, digits) =
+    each((0, "The Sexton's Last Lament", "1-2"), (4, "The Sexton's Muddy Air", "1-5"))
+  var player = Player.at_title(seed: 0)
+  player.press(down.repeat(steps))
+  expect player.screen().contains("The fiddler has chosen {name}.")
+  expect player.screen().contains("{digits} practice a phrase")
+}
+
+test "hints that were switched off stay off, until a change of level sets them afresh" {
+  (arrows, has_hints) = each((up, false), (down, true), (down + up, true), (down + down, false))
+  var player = Player.at_title(seed: 0)
+  player.press("\rhpm")
+  player.press(arrows + "\r")
+  expect player.state.stage == :playing and player.has_hints() == has_hints
+}
+
+test "a watcher is offered a turn, and hears the old fiddler's calls" {
+  var player = Player.at_title(seed: 0)
+  player.press("w")
+  expect player.screen().lines()[23] == " enter take a turn yourself  p pause  q quit"
+
+  for (tick, shout) in [(140, "“Slower!”"), (155, "“Reverse!”")] {
+    player.wait_until(tick)
+    expect player.screen().contains(shout)
+  }
+}
