@@ -1,3 +1,6 @@
+import ./bowings { at }
+import ./performance { Cue }
+
 fn Fiddle.play(edit self, calls: [Call], ticks: Int) -> List<Sample> {
   for call in calls { @call(call) }
   var samples = List<Sample>()
@@ -67,12 +70,12 @@ test "no calls take the bow past an end, or get a sound from it at rest" (steps:
 
 // Returns how many fall, given each call and the tick at which it's made. The last call is a
 // reversal, which has to come when nobody is going faster than a stroll.
-fn falls_after(cues: [(Int, Call)]) -> Int {
+fn falls_after(cues: [Cue]) -> Int {
   var fiddle = Fiddle.new(), now = 0, falls = 0
-  for (tick, call) in cues {
-    falls += fiddle.play([], tick - now).sum(sample => sample.falls)
-    fiddle.call(call)
-    now = tick
+  for cue in cues {
+    falls += fiddle.play([], cue.tick - now).sum(sample => sample.falls)
+    fiddle.call(cue.call)
+    now = cue.tick
   }
 
   expect fiddle.crew.villagers.all(villager => villager.velocity.abs() <= 50)
@@ -80,16 +83,16 @@ fn falls_after(cues: [(Int, Call)]) -> Int {
 }
 
 test "a call to hurry that was taken back topples nobody at the next reversal" {
-  expect falls_after([(0, :faster), (20, :faster), (21, :slower), (23, :reverse)]) == 0
+  expect falls_after([at(0, :faster), at(20, :faster), at(21, :slower), at(23, :reverse)]) == 0
 }
 
 test "a call to hurry that nobody has acted on yet topples nobody at the next reversal" {
-  expect falls_after([(0, :faster), (20, :faster), (21, :reverse)]) == 0
+  expect falls_after([at(0, :faster), at(20, :faster), at(21, :reverse)]) == 0
 }
 
 test "a crew that's standing at the end can reverse as soon as it's told to stroll" {
-  jog = List.filled(3, (0, Call.faster))
-  expect falls_after(jog + [(260, :slower), (262, :slower), (264, :reverse)]) == 0
+  jog = List.filled(3, at(0, :faster))
+  expect falls_after(jog + [at(260, :slower), at(262, :slower), at(264, :reverse)]) == 0
 }
 
 // The pauses are short, so that calls are often still on their way down the line.

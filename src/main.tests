@@ -4,6 +4,7 @@ import system { FakeEnv, FakeLog, FakeStdin, FakeStdout }
 import tasks
 import unix { FakeTerminal }
 import extra/tui
+import ./bowings { down, key_for }
 import ./order { Call }
 import ./tune { Tune }
 
@@ -23,13 +24,6 @@ test "q quits, and the terminal is put back" {
   expect Stdout.out.contains("Faster!")
 }
 
-table key_for(call: Call) -> Str {
-  :faster  => "f"
-  :slower  => "s"
-  :press   => " "
-  :reverse => "r"
-}
-
 // The screen as it was just before the program gave the terminal back.
 fn last_screen() -> Text {
   var screen = tui.Pane.new(Terminal.columns, Terminal.rows, 0)
@@ -40,9 +34,9 @@ fn last_screen() -> Text {
 test "the longest kind of tune can be played perfectly by typing against the clock" {
   run_as_written()
   Env.arguments = ["--seed", "999999"]
-  Stdin.after(1s, "\x1b[B".repeat(4) + "\r")
+  Stdin.after(1s, down.repeat(4) + "\r")
   for cue in Tune.compose(:royal, 999_999).bowing {
-    Stdin.after(1025ms + 50ms * cue.tick, key_for(cue.call))
+    Stdin.after(1025ms + 50ms * cue.tick, key_for(cue.call, :letters))
   }
 
   Stdin.after(3m, "q")
@@ -53,13 +47,13 @@ test "the longest kind of tune can be played perfectly by typing against the clo
 test "a phrase at half speed can be played perfectly by typing against the clock" {
   run_as_written()
   Env.arguments = ["--seed", "4242"]
-  Stdin.after(500ms, "\x1b[B".repeat(4) + "1tp")
+  Stdin.after(500ms, down.repeat(4) + "1tp")
   Stdin.after(1s, "5")
 
   // The practice starts at tick 1620, and takes 56 seconds.
   for cue in Tune.compose(:royal, 4242).bowing {
     if cue.tick >= 1620 {
-      Stdin.after(1050ms + 100ms * (cue.tick - 1620), key_for(cue.call))
+      Stdin.after(1050ms + 100ms * (cue.tick - 1620), key_for(cue.call, :letters))
     }
   }
 
@@ -72,12 +66,12 @@ test "a phrase at half speed can be played perfectly by typing against the clock
 test "a pileup late in the last phrase can be taken back, and the phrase finished perfectly" {
   run_as_written()
   Env.arguments = ["--seed", "4242"]
-  Stdin.after(1s, "\x1b[B".repeat(4) + "5")
+  Stdin.after(1s, down.repeat(4) + "5")
 
   // The practice starts at tick 1620, and has had its last hint by the reversal, at 2100.
   for cue in Tune.compose(:royal, 4242).bowing {
     if cue.tick >= 1620 {
-      Stdin.after(1025ms + 50ms * (cue.tick - 1620), key_for(cue.call))
+      Stdin.after(1025ms + 50ms * (cue.tick - 1620), key_for(cue.call, :letters))
     }
   }
 
@@ -228,7 +222,7 @@ test "in any hold the tune stops within a quarter of a second, takes every key, 
   var calls = List<Call>(), is_paused = false
   for index, key in keys {
     Stdin.after(from + 100ms * (index + 1), match key {
-      :call(call) => key_for(call)
+      :call(call) => key_for(call, :letters)
       :p => "p"
       :escape => "\x1b"
     })

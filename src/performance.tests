@@ -1,16 +1,9 @@
+import ./bowings { at, at_once, two_long_notes }
 import ./level { Level }
 import ./note { Fault }
 import ./tune { Seed, Tune }
 
 const sweet = Verdict { grade: :sweet, fault: none }
-
-// Playing to the end of these takes 45 m of hair at a jog, and just under 30 m at a walk.
-const two_long_notes: Melody = [
-  Note { start: 20, end: 160, dynamic: :mf },
-  Note { start: 160, end: 300, dynamic: :mf },
-]
-
-fn at_once(calls: [Call]) -> List<Cue> { calls.map(call => Cue { tick: 0, call }) }
 
 test "a light, fast bow runs short where a slow, pressed one lasts" {
   spendthrift = rehearse(two_long_notes, at_once([:faster, :faster, :faster]))
@@ -26,23 +19,14 @@ test "running short between notes isn't held against either" {
     Note { start: 20, end: 140, dynamic: :mf },
     Note { start: 300, end: 340, dynamic: :p },
   ]
-  turn = [
-    Cue { tick: 230, call: :slower },
-    Cue { tick: 235, call: :slower },
-    Cue { tick: 270, call: :reverse },
-  ]
+  turn = [at(230, :slower), at(235, :slower), at(270, :reverse)]
   played = rehearse(notes, at_once([:faster, :faster, :faster]) + turn)
   expect played.samples.any(sample => sample.is_short)
   expect played.verdicts == [sweet, sweet]
 }
 
 test "a turn counts from the note's first tick, and not before" {
-  turn_and_stop = [
-    Cue { tick: 0, call: :faster },
-    Cue { tick: 200, call: :reverse },
-    Cue { tick: 240, call: :slower },
-    Cue { tick: 280, call: :faster },
-  ]
+  turn_and_stop = [at(0, :faster), at(200, :reverse), at(240, :slower), at(280, :faster)]
   samples = rehearse(two_long_notes, turn_and_stop).samples
   last_right = samples.find_last_where(sample => sample.travel > 0) else panic("it never moved")
 
@@ -132,11 +116,7 @@ test "a practice keeps every call, the old fiddler's and then the player's" {
   practice.call(:slower)
   practice.call(:reverse)
   expect practice.cues[..6] == composed.bowing[..6]
-  expect practice.cues[6..] == [
-    Cue { tick: 405, call: :press },
-    Cue { tick: 406, call: :slower },
-    Cue { tick: 406, call: :reverse },
-  ]
+  expect practice.cues[6..] == [at(405, :press), at(406, :slower), at(406, :reverse)]
 }
 
 test "backing up goes back 3 seconds, but not past the start or the end of a graded note" {

@@ -1,15 +1,9 @@
 import random
+import ./bowings { at, at_once, two_long_notes }
 import ./level { Level }
 import ./order { Call }
 import ./performance { Cue, Melody, rehearse }
 import ./tune { Seed, Tune }
-
-const notes: Melody = [
-  Note { start: 20, end: 160, dynamic: :mf },
-  Note { start: 160, end: 300, dynamic: :mf },
-]
-
-fn at_once(calls: [Call]) -> List<Cue> { calls.map(call => Cue { tick: 0, call }) }
 
 fn review_of(melody: Melody, bowing: [Cue]) -> List<Text> {
   var frame = Frame.new((80, 24))
@@ -18,24 +12,24 @@ fn review_of(melody: Melody, bowing: [Cue]) -> List<Text> {
 }
 
 test "the review marks where the bow ran short, on the chart and in the list" {
-  lines = review_of(notes, at_once([:faster, :faster, :faster]))
+  lines = review_of(two_long_notes, at_once([:faster, :faster, :faster]))
   expect lines[1] == " Feet are tapping. 1 note ran short, and nobody fell."
   expect lines[2] == " ".repeat(53) + "×".repeat(26)
   expect lines[15..17] == ["  1 mf sweet", "  2 mf rough ran short for 4.6 s"]
 }
 
 test "a note that gets going again is charged only for the time that it was short" {
-  lines = review_of(notes, at_once([:reverse, :faster]) + [Cue { tick: 40, call: :reverse }])
+  lines = review_of(two_long_notes, at_once([:reverse, :faster]) + [at(40, :reverse)])
   expect lines[15..17] == ["  1 mf lost  ran short for 1.2 s", "  2 mf lost  too soft"]
 }
 
 test "running short at the other end is marked below the chart" {
-  lines = review_of(notes, at_once([:reverse, :faster]))
+  lines = review_of(two_long_notes, at_once([:reverse, :faster]))
   expect lines[2].is_empty() and lines[11].trim() == "×".repeat(72)
 }
 
 test "a pileup is counted and marked" {
-  lines = review_of(notes, at_once([:faster, :faster]) + [Cue { tick: 200, call: :reverse }])
+  lines = review_of(two_long_notes, at_once([:faster, :faster]) + [at(200, :reverse)])
   expect lines[1].ends_with("No note ran short, and there were 6 falls.")
   expect lines[3..11].join("").contains("@")
 }
@@ -68,8 +62,8 @@ test "one tick of running short is marked, wherever it comes" {
   expect frame.text().count("×") == 1
 }
 
-// Where the chart puts each tick of `notes`, which cover the columns from 4 to 36 and from 36
-// to 67.
+// Where the chart puts each tick of `two_long_notes`, which cover the columns from 4 to 36 and from
+// 36 to 67.
 table column_for(tick: Int) -> Int {
   0..=19    => tick * 4 / 20
   20..=159  => 4 + (tick - 20) * 32 / 140
@@ -85,17 +79,18 @@ test "the finished review shows every mark and no other, and counts the notes th
     bowing.push(Cue { tick: bowing[bowing.size - 1].tick + pause, call })
   }
 
-  samples = rehearse(notes, bowing).samples
+  samples = rehearse(two_long_notes, bowing).samples
   var above = List.filled(80, " "), below = List.filled(80, " ")
   for tick, sample in samples {
     edit row = if sample.position == 0 { below } else { above }
     if sample.is_short { row[7 + column_for(tick)] = "×" }
   }
 
-  lines = review_of(notes, bowing)
+  lines = review_of(two_long_notes, bowing)
   expect lines[2] == above.join("").trim_end() and lines[11] == below.join("").trim_end()
 
-  short = notes.count(wanted => samples[wanted.start..wanted.end].any(tick => tick.is_short))
+  short =
+    two_long_notes.count(wanted => samples[wanted.start..wanted.end].any(tick => tick.is_short))
   expect lines[1].contains(["No note ran short", "1 note ran short", "2 notes ran short"][short])
 }
 
@@ -132,24 +127,25 @@ test "the finished review has an @ wherever someone fell, and nowhere else" (
   }
 
   var falls = Set<(Int, Int)>()
-  for tick, sample in rehearse(notes, bowing).samples {
+  for tick, sample in rehearse(two_long_notes, bowing).samples {
     if sample.falls > 0 { falls.add((7 + column_for(tick), row_for(sample.position))) }
   }
 
-  expect pileup_marks(review_of(notes, bowing)) == falls
+  expect pileup_marks(review_of(two_long_notes, bowing)) == falls
 }
 
 test "a pileup is marked at the bow's height, however far along that is" {
-  bowing = at_once([:faster, :faster]) + [Cue { tick: 20 * each(1..=14), call: :reverse }]
-  fallen = rehearse(notes, bowing).samples.filter(sample => sample.falls > 0)
-  rows = pileup_marks(review_of(notes, bowing)).map(((_, row)) => row)
+  bowing = at_once([:faster, :faster]) + [at(20 * each(1..=14), :reverse)]
+  fallen = rehearse(two_long_notes, bowing).samples.filter(sample => sample.falls > 0)
+  rows = pileup_marks(review_of(two_long_notes, bowing)).map(((_, row)) => row)
   expect not rows.is_empty()
   expect Set.of(rows) == Set.of(fallen.map(sample => row_for(sample.position)))
 }
 
 test "a note that's short only on its last tick is named, and the next one isn't" {
   run = at_once([:faster, :faster, :faster])
-  first_short = rehearse(notes, run).samples.find_where(tick => tick.is_short) else panic("no end")
+  first_short =
+    rehearse(two_long_notes, run).samples.find_where(tick => tick.is_short) else panic("no end")
   melody: Melody = [
     Note { start: 20, end: first_short + 1, dynamic: :mf },
     Note { start: 280, end: 320, dynamic: :p },
@@ -162,13 +158,13 @@ test "a note that's short only on its last tick is named, and the next one isn't
 
 test "running short between notes is on the chart, and in no note's line" {
   melody: Melody = [Note { start: 100, end: 140, dynamic: :p }]
-  lines = review_of(melody, at_once([:reverse, :faster]) + [Cue { tick: 20, call: :reverse }])
+  lines = review_of(melody, at_once([:reverse, :faster]) + [at(20, :reverse)])
   expect lines[11].contains("×")
   expect lines[1].contains("No note ran short") and lines[15] == "  1 p  sweet"
 }
 
 test "the chart climbs with the bow, over the old fiddler's line" {
-  lines = review_of(notes, at_once([:faster, :faster, :faster]))
+  lines = review_of(two_long_notes, at_once([:faster, :faster, :faster]))
   expect lines[3].starts_with(" 30 m ┐") and lines[3].ends_with("⠉".repeat(25))
 
   // The model in these tests never moves.
@@ -234,43 +230,41 @@ test "there's a × over a note, or between two, exactly when the bow ran short t
   }
 }
 
-fn cues(calls: [(Size, Call)]) -> List<Cue> { calls.map(((tick, call)) => Cue { tick, call }) }
-
 // Plays Barn practice #0 by its first few hints and then by the calls, and reads the third note's
 // line. That's an mp, which lasts from tick 285 to tick 465.
-fn long_note_line(hints: Size, calls: [(Size, Call)]) -> Text {
+fn long_note_line(hints: Size, calls: [Cue]) -> Text {
   composed = Tune.compose(:barn, 0)
-  review_of(composed.notes, composed.bowing[..hints] + cues(calls))[17]
+  review_of(composed.notes, composed.bowing[..hints] + calls)[17]
 }
 
 test "a turn in the middle of a note is named, and not the slowing down for it" {
-  expect long_note_line(6, [(360, :slower), (380, :reverse), (380, :faster)])
+  expect long_note_line(6, [at(360, :slower), at(380, :reverse), at(380, :faster)])
     == "  3 mp rough broken by a turn"
 }
 
 test "a bow that stops and goes on the same way fell silent" {
-  expect long_note_line(6, [(340, :slower), (380, :slower), (400, :faster), (400, :faster)])
+  expect long_note_line(6, [at(340, :slower), at(380, :slower), at(400, :faster), at(400, :faster)])
     == "  3 mp rough fell silent"
 }
 
 test "a call to reverse that the bow never follows isn't a turn" {
-  stop: List<(Size, Call)> = [(340, :slower), (360, :slower), (380, :reverse)]
-  expect long_note_line(6, stop + [(390, :reverse), (400, :faster), (400, :faster)])
+  stop: List<Cue> = [at(340, :slower), at(360, :slower), at(380, :reverse)]
+  expect long_note_line(6, stop + [at(390, :reverse), at(400, :faster), at(400, :faster)])
     == "  3 mp rough fell silent"
 }
 
 test "a scrape that splits a note is named, though the note was too soft for longer" {
-  expect long_note_line(6, [(340, :slower), (360, :press), (380, :press), (380, :faster)])
+  expect long_note_line(6, [at(340, :slower), at(360, :press), at(380, :press), at(380, :faster)])
     == "  3 mp rough scraped"
 }
 
 test "running short is named before a turn" {
-  expect long_note_line(6, [(300, :slower), (320, :reverse), (320, :faster)])
+  expect long_note_line(6, [at(300, :slower), at(320, :reverse), at(320, :faster)])
     == "  3 mp rough ran short for 1.9 s"
 }
 
 test "a turn that leaves most of the note unbroken isn't named" {
-  expect long_note_line(4, [(290, :reverse)]) == "  3 mp rough too soft"
+  expect long_note_line(4, [at(290, :reverse)]) == "  3 mp rough too soft"
 }
 
 // Practices a phrase by calls whose ticks count from its start.
@@ -358,7 +352,7 @@ test "a practice's entry has the hair that the note needs, and what each player 
 test "a call at the very moment that a note begins counts toward what it had" {
   composed = Tune.compose(:barn, 0)
   (delay, had) = each((-1, "had 0 m "), (0, "had 0 m "), (1, "had 30 m "))
-  played = practice_of(composed, 1, [Cue { tick: composed.notes[0].start + delay, call: :reverse }])
+  played = practice_of(composed, 1, [at(composed.notes[0].start + delay, :reverse)])
   expect practice_review_of(composed, played)[15].contains(had)
 }
 

@@ -1,5 +1,5 @@
+import ./bowings { at }
 import ./note { Note }
-import ./order { Call }
 import ./performance { Performance }
 import ./stroke { hair_needed }
 
@@ -47,26 +47,24 @@ test "a bowing with a call missing isn't flawless" {
 // A soft note that's sweet in each of the tests below, whatever goes wrong around it.
 const soft_note: Melody = [Note { start: 300, end: 340, dynamic: :p }]
 
-fn cues(calls: [(Size, Call)]) -> List<Cue> { calls.map(((tick, call)) => Cue { tick, call }) }
-
 test "a bowing that only piles up between notes isn't flawless" {
-  bowing = cues([(0, :faster), (0, :faster), (150, :reverse), (170, :slower)])
+  bowing = [at(0, :faster), at(0, :faster), at(150, :reverse), at(170, :slower)]
   played = rehearse(soft_note, bowing)
   expect played.score() == 100 and played.samples.all(sample => not sample.is_short)
   expect played.falls() > 0 and not is_flawless(soft_note, bowing)
 }
 
 test "a bowing that only runs short between notes isn't flawless" {
-  bowing = cues([(0, :reverse), (0, :faster), (20, :reverse)])
+  bowing = [at(0, :reverse), at(0, :faster), at(20, :reverse)]
   played = rehearse(soft_note, bowing)
   expect played.score() == 100 and played.falls() == 0
   expect played.samples.any(sample => sample.is_short) and not is_flawless(soft_note, bowing)
 }
 
 test "a bowing that's only a little late isn't flawless, and one that's on time is" {
-  late = cues([(305, :faster)])
+  late = [at(305, :faster)]
   expect rehearse(soft_note, late).verdicts[0].grade == :fair
-  expect not is_flawless(soft_note, late) and is_flawless(soft_note, cues([(280, :faster)]))
+  expect not is_flawless(soft_note, late) and is_flawless(soft_note, [at(280, :faster)])
 }
 
 // Tune.compose tries until a draft fits, so this says what's wrong where other tests would hang.

@@ -1,9 +1,6 @@
-import ./order { Call, Order }
-
-const up = "\x1b[A"
-const down = "\x1b[B"
-const right = "\x1b[C"
-const left = "\x1b[D"
+import ./bowings { at, down, key_for, left, right, up }
+import ./order { Order }
+import ./performance { Cue }
 
 // A player at a screen with no terminal.
 type Player { state: Game, session: ui.Session }
@@ -114,32 +111,25 @@ test "the tone gauge compares the tone with the note that's sounding" {
   expect player.screen().contains(remark)
 }
 
-table key_for(call: Call) -> Str {
-  :faster  => up
-  :slower  => down
-  :press   => " "
-  :reverse => "r"
-}
-
 // The tune's own calls for what's being played, with ticks that count from its start.
-fn Player.hints(self) -> List<(Int, Call)> {
+fn Player.hints(self) -> List<Cue> {
   played = @state.performance
   due = @state.tune.bowing.filter(cue => played.start <= cue.tick < played.duration())
-  due.map(cue => (cue.tick - played.start, cue.call))
+  due.map(cue => at(cue.tick - played.start, cue.call))
 }
 
 // Types the tune's own bowing, and waits for the end.
 fn Player.perform(edit self) { @play(@hints()) }
 
-fn Player.play(edit self, calls: [(Int, Call)]) {
+fn Player.play(edit self, calls: [Cue]) {
   @make(calls)
   @wait_for_end()
 }
 
-fn Player.make(edit self, calls: [(Int, Call)]) {
-  for (tick, call) in calls {
-    @wait_until(tick)
-    @press(key_for(call))
+fn Player.make(edit self, calls: [Cue]) {
+  for cue in calls {
+    @wait_until(cue.tick)
+    @press(key_for(cue.call, :arrows))
   }
 }
 
@@ -427,8 +417,9 @@ test "a phrase starts as the old fiddler has it, and following its hints is flaw
   expect player.order() == Order { pace: 2 } and player.screen().contains(" 11 m →")
   expect player.long_note() == "long note: mf 8/12m"
   expect player.hints()[..5]
-    == [(60, :slower), (75, :reverse), (90, :faster), (105, :faster), (185, :slower)]
-  expect player.hints()[5..] == [(245, :slower), (260, :reverse), (275, :faster), (290, :faster)]
+    == [at(60, :slower), at(75, :reverse), at(90, :faster), at(105, :faster), at(185, :slower)]
+  expect player.hints()[5..]
+    == [at(245, :slower), at(260, :reverse), at(275, :faster), at(290, :faster)]
 
   player.perform()
   expect player.heading() == "Practicing phrase 2 Barn practice #0 3/3 score 100"
@@ -449,7 +440,7 @@ test "a phrase starts as the old fiddler has it, and following its hints is flaw
 
 test "a practice that misses the turn has no hair for its long note" {
   var player = Player.practicing("2")
-  player.play(player.hints()[..5] + [(290, :faster)])
+  player.play(player.hints()[..5] + [at(290, :faster)])
   expect player.heading().ends_with("score 66")
   expect player.entries() == [
     "4 mf sweet needs 6/9 m had 21 m used 9 m",
@@ -463,7 +454,7 @@ test "a practice that misses the turn has no hair for its long note" {
 
 test "running short before a practice's first note is charted, and costs nothing" {
   var player = Player.practicing("2")
-  player.play([(0, Call.faster), (0, :faster), (60, :slower), (60, :slower)] + player.hints())
+  player.play([at(0, :faster), at(0, :faster), at(60, :slower), at(60, :slower)] + player.hints())
   expect player.heading().ends_with("3/3 score 100")
     and player.screen().contains("No note ran short")
   expect player.entries().filter(line => not line.starts_with("old")) == [
@@ -479,7 +470,7 @@ test "running short before a practice's first note is charted, and costs nothing
 test "a practice that ends in a pileup starts again with nobody down" {
   var player = Player.practicing("2")
   (fresh, opening) = (copy player.state, player.screen())
-  player.play([(0, :reverse)])
+  player.play([at(0, :reverse)])
   expect player.heading().ends_with("score 22") and player.screen().contains("there were 6 falls")
 
   entries = player.entries()
@@ -492,18 +483,18 @@ test "a practice that ends in a pileup starts again with nobody down" {
 }
 
 // The first six calls of Barn practice #0, which lead up to its first long note.
-const opening_calls: List<(Int, Call)> = [
-  (40, :faster),
-  (55, :faster),
-  (135, :slower),
-  (150, :reverse),
-  (250, :reverse),
-  (265, :faster),
+const opening_calls: List<Cue> = [
+  at(40, :faster),
+  at(55, :faster),
+  at(135, :slower),
+  at(150, :reverse),
+  at(250, :reverse),
+  at(265, :faster),
 ]
 
 test "a note that's broken by a turn has used its hair both ways" {
   var player = Player.practicing("1")
-  player.play(opening_calls + [(360, :slower), (380, :reverse), (380, :faster)])
+  player.play(opening_calls + [at(360, :slower), at(380, :reverse), at(380, :faster)])
   expect player.heading().ends_with("score 77")
   expect player.entries()[4..] == [
     "3 mp rough broken by a turn needs 18 m had 23 m used 16 m",
@@ -577,8 +568,8 @@ fn Player.perform_by_the_clock(edit self, slowness: Int) -> Duration {
   hints = @hints()
   var beats = 0
   while @state.stage is :playing {
-    for (tick, call) in hints {
-      if tick * slowness == beats { @press(key_for(call)) }
+    for cue in hints {
+      if cue.tick * slowness == beats { @press(key_for(cue.call, :arrows)) }
     }
 
     @press("", ticks: 1)
@@ -643,9 +634,9 @@ test "a whole tune's review suggests the phrase with the fewest points, the earl
   var player = Player.at_title(seed: 0)
   player.press("\r")
   (calls, score, advice) = each(
-    (List<(Int, Call)>(), 0, "  Try phrase 1, which earned the fewest points."),
+    (List<Cue>(), 0, "  Try phrase 1, which earned the fewest points."),
     (
-      opening_calls + [(300, :slower), (320, :reverse), (320, :faster)],
+      opening_calls + [at(300, :slower), at(320, :reverse), at(320, :faster)],
       38,
       "  Try phrase 2, which earned the fewest points.",
     ),
@@ -702,7 +693,7 @@ test "whoever was down at the moment gone back to is down again, for as long" {
   expect player.heading().ends_with("score 22") and player.screen().contains("there were 6 falls")
 
   var straight = Player.practicing("2")
-  straight.play([(0, :reverse)])
+  straight.play([at(0, :reverse)])
   expect player.state == straight.state
 }
 
@@ -719,7 +710,7 @@ test "b goes back from a pause too" {
 test "b takes back a pileup in the long note, by the tune's seconds at either speed" {
   (keys, is_half_speed) = each(("1", false), ("1tpp", true))
   var player = Player.practicing(keys)
-  player.make(opening_calls + [(360, :reverse)])
+  player.make(opening_calls + [at(360, :reverse)])
   player.wait_until(400)
   expect player.screen().contains("Pileup!")
 
@@ -735,7 +726,7 @@ test "b takes back a pileup in the long note, by the tune's seconds at either sp
 
 test "each b goes back again, and the review has nothing of the running short" {
   var player = Player.practicing("1")
-  player.make(opening_calls + [(340, :faster), (340, :faster)])
+  player.make(opening_calls + [at(340, :faster), at(340, :faster)])
   player.wait_until(440)
   expect player.screen().contains("Out of hair!")
 
@@ -750,7 +741,7 @@ test "each b goes back again, and the review has nothing of the running short" {
   }
 
   player.press("p")
-  player.play([(265, :faster)])
+  player.play([at(265, :faster)])
   expect player.heading().ends_with("3/3 score 100") and not player.chart().contains("×")
 }
 
@@ -813,7 +804,7 @@ test "b shows just the screen that a pause at that moment did" {
   // The first is within a second of the reversal, so that its shout is back too.
   moment = each(30, 45, 80)
   var player = Player.practicing("2")
-  player.make([(0, :press), (20, :reverse)])
+  player.make([at(0, :press), at(20, :reverse)])
   player.wait_until(moment)
   player.press("p")
   before = player.frame().runs()
@@ -826,7 +817,7 @@ test "b shows just the screen that a pause at that moment did" {
 test "b stops at the end of a graded note, whose grade stands" {
   // The first note is played too softly, and ends at tick 135.
   var player = Player.practicing("1")
-  player.make([(40, :faster), (135, :faster)])
+  player.make([at(40, :faster), at(135, :faster)])
   player.wait_until(155)
   graded = copy player.state.performance.verdicts
   expect player.heading().ends_with("1/3 score 11")
@@ -842,7 +833,7 @@ test "b stops at the end of a graded note, whose grade stands" {
 
 test "a note that's under way is graded without the time that was taken back" {
   var player = Player.practicing("1"), flawless = Player.practicing("1")
-  player.make(opening_calls + [(430, :reverse)])
+  player.make(opening_calls + [at(430, :reverse)])
   player.wait_until(464)
   player.press("bp")
   player.wait_for_end()
@@ -958,7 +949,7 @@ const stop_words = "b can't go back past a graded note"
 
 test "the pause says why b has stopped at a graded note" {
   var player = Player.practicing("1")
-  player.make(opening_calls + [(340, :faster), (340, :faster)])
+  player.make(opening_calls + [at(340, :faster), at(340, :faster)])
   player.wait_until(472)
   player.press("b")
   expect player.is_paused_at(465, "0 m →") and player.heading().contains("3/3")
@@ -974,7 +965,7 @@ test "the pause says why b has stopped at a graded note" {
 
 test "a pause that no graded note stops b at doesn't say so" {
   (opening, calls, ticks, key, paused_at) = each(
-    ("1", opening_calls + [(340, :faster), (340, :faster)], 440, "b", 380),
+    ("1", opening_calls + [at(340, :faster), at(340, :faster)], 440, "b", 380),
     ("2", [], 40, "b", 0),
     ("\r", [], 135, "p", 135),
   )
@@ -1002,7 +993,7 @@ test "only the player's own practice says so, when it's paused just as one of it
 
 test "a pileup in the long note is marked over that note, at the bow's height" {
   var player = Player.practicing("1")
-  player.play(opening_calls + [(360, :reverse)])
+  player.play(opening_calls + [at(360, :reverse)])
   expect player.heading().ends_with("score 77") and player.screen().contains("there were 6 falls")
 
   lines = player.screen().lines()
@@ -1014,7 +1005,7 @@ test "a tune that misses only its last hint earns the next level, and a phrase t
   var player = Player.at_title(seed: 0)
   player.press("\r")
   hints = player.hints()
-  expect hints[hints.size - 1] == (695, :faster)
+  expect hints[hints.size - 1] == at(695, :faster)
 
   player.play(hints[..hints.size - 1])
   lines = player.screen().lines()
