@@ -31,14 +31,19 @@ fn last_screen() -> Text {
   screen.frame(0).text()
 }
 
+// Types each of the tune's hints from the tick `first` on. That tick begins once `start` has
+// passed, and each key comes halfway through its tick, clear of the game's timer.
+fn type_hints(played: Tune, first: Size, start: Duration, tick_time: Duration) {
+  for cue in played.bowing.filter(cue => cue.tick >= first) {
+    Stdin.after(start + tick_time * (cue.tick - first) + tick_time / 2, key_for(cue.call, :letters))
+  }
+}
+
 test "the longest kind of tune can be played perfectly by typing against the clock" {
   run_as_written()
   Env.arguments = ["--seed", "999999"]
   Stdin.after(1s, down.repeat(4) + "\r")
-  for cue in Tune.compose(:royal, 999_999).bowing {
-    Stdin.after(1025ms + 50ms * cue.tick, key_for(cue.call, :letters))
-  }
-
+  type_hints(Tune.compose(:royal, 999_999), first: 0, start: 1s, tick_time: 50ms)
   Stdin.after(3m, "q")
   expect main() == 0
   expect last_screen().contains("The whole valley weeps. No note ran short, and nobody fell.")
@@ -51,11 +56,7 @@ test "a phrase at half speed can be played perfectly by typing against the clock
   Stdin.after(1s, "5")
 
   // The practice starts at tick 1620, and takes 56 seconds.
-  for cue in Tune.compose(:royal, 4242).bowing {
-    if cue.tick >= 1620 {
-      Stdin.after(1050ms + 100ms * (cue.tick - 1620), key_for(cue.call, :letters))
-    }
-  }
+  type_hints(Tune.compose(:royal, 4242), first: 1620, start: 1s, tick_time: 100ms)
 
   (quitting, is_over) = each((56_950ms, false), (57_050ms, true))
   Stdin.after(quitting, "q")
@@ -69,12 +70,7 @@ test "a pileup late in the last phrase can be taken back, and the phrase finishe
   Stdin.after(1s, down.repeat(4) + "5")
 
   // The practice starts at tick 1620, and has had its last hint by the reversal, at 2100.
-  for cue in Tune.compose(:royal, 4242).bowing {
-    if cue.tick >= 1620 {
-      Stdin.after(1025ms + 50ms * (cue.tick - 1620), key_for(cue.call, :letters))
-    }
-  }
-
+  type_hints(Tune.compose(:royal, 4242), first: 1620, start: 1s, tick_time: 50ms)
   Stdin.after(25_025ms, "r")
   Stdin.after(27_025ms, "b")
   Stdin.after(40s, "p")

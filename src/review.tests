@@ -205,6 +205,27 @@ fn note_edges_in(lines: [Text]) -> List<Int> {
   edges
 }
 
+// The ticks at which the playing and each of its notes begin and end, in order.
+fn edge_ticks(played: Performance) -> List<Int> {
+  notes = played.notes.flat_map(wanted => [Int(wanted.start), wanted.end])
+  [Int(played.start)] + notes + [played.now()]
+}
+
+// Between each two of those edges, which are in these columns, there's a × at an end of the chart
+// exactly when the bow ran short at that end.
+fn expect_short_marks(played: Performance, lines: [Text], columns: [Int]) {
+  ticks = edge_ticks(played)
+  expect columns.size == ticks.size
+
+  for i in 1..ticks.size {
+    samples = played.samples[ticks[i - 1]..ticks[i]]
+    for (row, position) in [(2, 30_000), (11, 0)] {
+      expect lines[row].pad_end(80).char_list()[columns[i - 1]..columns[i]].has('×')
+        == samples.any(tick => tick.is_short and tick.position == position)
+    }
+  }
+}
+
 test "every note of a tune has its own number under the chart" (seed: Seed) {
   composed = Tune.compose(each(Level.all), seed)
   expect numbers_in(review_of(composed.notes, composed.bowing))
@@ -216,18 +237,8 @@ test "there's a × over a note, or between two, exactly when the bow ran short t
   var rng = random.new(seed)
   bowing = composed.bowing.map(cue => Cue { ..cue, tick: cue.tick + rng.below(40) })
 
-  samples = rehearse(composed.notes, bowing).samples
   lines = review_of(composed.notes, bowing)
-  ticks = [0] + composed.notes.flat_map(wanted => [Int(wanted.start), wanted.end]) + [samples.size]
-  columns = [0] + note_edges_in(lines) + [80]
-  expect columns.size == ticks.size
-
-  for i in 1..ticks.size {
-    for (row, position) in [(2, 30_000), (11, 0)] {
-      expect lines[row].pad_end(80).char_list()[columns[i - 1]..columns[i]].has('×')
-        == samples[ticks[i - 1]..ticks[i]].any(tick => tick.is_short and tick.position == position)
-    }
-  }
+  expect_short_marks(rehearse(composed.notes, bowing), lines, [0] + note_edges_in(lines) + [80])
 }
 
 // Plays Barn practice #0 by its first few hints and then by the calls, and reads the third note's
@@ -294,21 +305,13 @@ test "a practice's chart is marked in its own time, over the tune's numbers" (
   lines = practice_review_of(composed, played)
   expect numbers_in(lines) == "{3 * number - 2} {3 * number - 1} {3 * number}"
 
-  edges = played.notes.flat_map(wanted => [Int(wanted.start), wanted.end])
-  ticks = [Int(played.start)] + edges + [played.now()]
   columns = [7] + note_edges_in(lines) + [79]
-  expect columns.size == ticks.size
+  expect_short_marks(played, lines, columns)
 
+  ticks = edge_ticks(played)
   for i in 1..ticks.size {
     even_column = 7 + (ticks[i] - played.start) * 72 / (played.now() - played.start)
     expect (columns[i] - even_column).abs() <= 1
-    for (row, position) in [(2, 30_000), (11, 0)] {
-      expect lines[row].pad_end(80).char_list()[columns[i - 1]..columns[i]].has('×')
-        == played.samples[ticks[i - 1]..ticks[i]].any(
-          tick => tick.is_short and tick.position == position
-        )
-    }
-
     for row in 3..11 {
       expect lines[row].pad_end(80).char_list()[columns[i - 1]..columns[i]].has('@')
         == played.samples[ticks[i - 1]..ticks[i]].any(
