@@ -9,7 +9,7 @@ import sys
 import time
 
 sys.path.insert(0, str(pathlib.Path(__file__).parent.parent / "test"))
-from stall import Game
+from driver import Game
 
 shown = []
 with Game("\rf") as game:
