@@ -1,54 +1,22 @@
-import ./bowings { at, down, key_for, left, right, up }
+import ./bowings { at, down, left, right, up }
 import ./order { Order }
 import ./performance { Cue }
-
-// A player at a screen with no terminal.
-type Player { state: Game, session: ui.Session }
-
-fn Player.at_title(seed: Int = 1) -> Player {
-  Player { state: Game.new(seed), session: ui.Session.new((80, 24)) }
-}
-
-// A player at the start of the first tune.
-fn Player.new() -> Player {
-  var player = Player.at_title()
-  player.press("\r")
-  player
-}
-
-fn Player.frame(edit self) -> Frame {
-  edit state = @state
-  @session.render((edit provider) => with ui.View = edit provider { show(edit state) })
-}
-
-fn Player.screen(edit self) -> Text { @frame().text() }
-
-// Types the keys, and then waits for that many ticks.
-fn Player.press(edit self, keys: Str, ticks: Int = 0) {
-  @session.send_keys(keys)
-  _ = @screen()
-  for _ in 0..ticks {
-    @session.advance(tick_time)
-    _ = @screen()
-  }
-}
-
-fn Player.order(self) -> Order { @state.performance.fiddle.crew.order }
+import ./view_tests/player { Player, Screen, opening_calls }
 
 test "arrows and letters make the same calls" {
-  var player = Player.new()
+  var player = Player.in_whole_tune()
   player.press(each(up + up + up + down + " " + left, "fffs r"))
   expect player.order() == Order { pace: 2, direction: :left, is_pressing: true }
 }
 
 test "an arrow that points the way the crew is going does nothing" {
-  var player = Player.new()
+  var player = Player.in_whole_tune()
   player.press(right + left + left)
   expect player.order().direction == :left
 }
 
 test "a call is shouted for a second" {
-  var player = Player.new()
+  var player = Player.in_whole_tune()
   player.press(" ")
   expect player.screen().contains("Press!")
   player.press(" ", ticks: 20)
@@ -58,7 +26,7 @@ test "a call is shouted for a second" {
 }
 
 test "all forty carry the bow from one end to the other" {
-  var player = Player.new()
+  var player = Player.in_whole_tune()
   heads = "o".repeat(40)
   expect player.screen().lines()[15].starts_with(heads)
 
@@ -68,14 +36,14 @@ test "all forty carry the bow from one end to the other" {
 }
 
 test "a sudden reversal leaves a heap" {
-  var player = Player.new()
+  var player = Player.in_whole_tune()
   player.press("ffff", ticks: 60)
   player.press("r", ticks: 30)
   expect player.screen().contains("Pileup! 21 down") and player.screen().count("@") == 21
 }
 
 test "the chart shows the order at once, and the gauges show what the bow really does" {
-  var player = Player.new()
+  var player = Player.in_whole_tune()
   player.press("ff ")
   for text in ["[mf]", "tone silent", "30 m →"] { expect player.screen().contains(text) }
 
@@ -95,14 +63,14 @@ test "the tone gauge names what each order comes to" {
     ("fff ", "f"),
     ("ffff ", "ff"),
   )
-  var player = Player.new()
+  var player = Player.in_whole_tune()
   player.press(keys, ticks: 40)
   expect player.screen().lines()[19].cut_text("tone ").1 == name
   expect player.screen().contains("[{name}]")
 }
 
 test "the tone gauge compares the tone with the note that's sounding" {
-  var player = Player.new()
+  var player = Player.in_whole_tune()
   first = player.state.tune.notes[0]
   expect first.dynamic == :mp
 
@@ -111,42 +79,9 @@ test "the tone gauge compares the tone with the note that's sounding" {
   expect player.screen().contains(remark)
 }
 
-// The tune's own calls for what's being played, with ticks that count from its start.
-fn Player.hints(self) -> List<Cue> {
-  played = @state.performance
-  due = @state.tune.bowing.filter(cue => played.start <= cue.tick < played.duration())
-  due.map(cue => at(cue.tick - played.start, cue.call))
-}
-
-// Types the tune's own bowing, and waits for the end.
-fn Player.perform(edit self) { @play(@hints()) }
-
-fn Player.play(edit self, calls: [Cue]) {
-  @make(calls)
-  @wait_for_end()
-}
-
-fn Player.make(edit self, calls: [Cue]) {
-  for cue in calls {
-    @wait_until(cue.tick)
-    @press(key_for(cue.call, :arrows))
-  }
-}
-
-// The ticks since the start of what's being played.
-fn Player.elapsed(self) -> Int { @state.performance.now() - @state.performance.start }
-
-fn Player.wait_until(edit self, tick: Int) {
-  @press("", ticks: (tick - @elapsed()) * if @state.is_half_speed() { 2 } else { 1 })
-}
-
-fn Player.wait_for_end(edit self) {
-  @wait_until(@state.performance.duration() - @state.performance.start)
-}
-
 test "typing the tune's bowing earns a full score and the next level" {
-  var player = Player.new()
-  player.perform()
+  var player = Player.in_whole_tune()
+  player.finish_with_hints()
   for text in ["score 100", "The whole valley weeps", "next level"] {
     expect player.screen().contains(text)
   }
@@ -156,7 +91,7 @@ test "typing the tune's bowing earns a full score and the next level" {
 }
 
 test "a poor score earns another tune at the same level, or the same tune again" {
-  var player = Player.new()
+  var player = Player.in_whole_tune()
   player.wait_for_end()
   expect player.screen().contains("The cows have left")
 
@@ -166,7 +101,7 @@ test "a poor score earns another tune at the same level, or the same tune again"
 }
 
 test "calls that come after the end leave the review as it is" {
-  var player = Player.new()
+  var player = Player.in_whole_tune()
   player.wait_for_end()
   before = player.screen()
   player.press("fs r" + up + down + left + right, ticks: 5)
@@ -184,7 +119,7 @@ test "the title offers each level, and stops at the first and the last" {
 }
 
 test "a pause stops the tune and the calls" {
-  var player = Player.new()
+  var player = Player.in_whole_tune()
   player.press("f", ticks: 10)
   player.press("pfr ", ticks: 10)
   expect player.screen().contains("Paused")
@@ -195,7 +130,7 @@ test "a pause stops the tune and the calls" {
 }
 
 test "the tune waits while the terminal is too small" {
-  var player = Player.new()
+  var player = Player.in_whole_tune()
   player.press("", ticks: 10)
   player.session.resize(each((79, 24), (80, 23)))
   player.press("", ticks: 10)
@@ -207,14 +142,14 @@ test "the tune waits while the terminal is too small" {
 }
 
 test "a screen of any size can be drawn, and left" (columns: u8, rows: u8) {
-  var player = Player.new()
+  var player = Player.in_whole_tune()
   player.session.resize((Int(columns), Int(rows)))
   player.press("q")
   expect player.session.has_quit()
 }
 
 test "whatever keys are pressed, the notes being graded are the tune's" (steps: List<(u8, u8)>) {
-  var player = Player.new()
+  var player = Player.in_whole_tune()
   for (choice, pause) in steps {
     events = player.session.active_events()
     player.session.send_event(events[choice % events.size])
@@ -251,8 +186,8 @@ test "the old fiddler can't be put off, and earns the player nothing" {
 }
 
 test "watching from a review ends at the menu, with the same tune" {
-  var player = Player.new()
-  player.perform()
+  var player = Player.in_whole_tune()
+  player.finish_with_hints()
   player.press("w")
   player.wait_for_end()
   expect player.screen().contains(">  Barn practice") and player.state.tune.seed == 1
@@ -275,7 +210,7 @@ test "the old fiddler's calls are shown, each at the line as it's made, even wit
 }
 
 test "a player who has switched the hints off doesn't get them back at the same level" {
-  var player = Player.new()
+  var player = Player.in_whole_tune()
   player.press("h")
   player.wait_for_end()
   player.press("\r")
@@ -283,7 +218,7 @@ test "a player who has switched the hints off doesn't get them back at the same 
 }
 
 test "a pause and a review both lead to the same tune afresh, or to the menu" {
-  var player = Player.new()
+  var player = Player.in_whole_tune()
   player.press("f", ticks: 10)
   if each(true, false) { player.press("p") } else { player.wait_for_end() }
 
@@ -296,7 +231,7 @@ test "a pause and a review both lead to the same tune afresh, or to the menu" {
 }
 
 test "the review charts the old fiddler's journey, even if the player never moved" {
-  var player = Player.new()
+  var player = Player.in_whole_tune()
   player.wait_for_end()
   for line in player.screen().lines()[5..11] {
     expect line.char_list().any(glyph => glyph is '⠁'..='⣿')
@@ -304,7 +239,7 @@ test "the review charts the old fiddler's journey, even if the player never move
 }
 
 test "a timer that's late plays just one tick, and skips nothing" {
-  var player = Player.new()
+  var player = Player.in_whole_tune()
   for frames in 1..=3 {
     player.session.advance(1s)
     _ = player.screen()
@@ -326,7 +261,7 @@ test "the screen changes every quarter of a second, even with the bow still and 
 }
 
 test "the hair gauge counts toward the end that was called" {
-  var player = Player.new()
+  var player = Player.in_whole_tune()
   player.press("f", ticks: 107)
   expect player.screen().contains(" 24 m →")
   player.press("r")
@@ -339,7 +274,7 @@ test "the hair gauge rounds down, in both directions" {
     (45, 2239, " 27 m →", " 2 m ←"),
     (18, 889, " 29 m →", " 0 m ←"),
   )
-  var player = Player.new()
+  var player = Player.in_whole_tune()
   player.press("f", ticks)
   player.press("s", ticks: 20)
   expect player.state.performance.fiddle.bow.position == position
@@ -349,7 +284,7 @@ test "the hair gauge rounds down, in both directions" {
 }
 
 test "the chart lights just the orders that play the coming note" {
-  var player = Player.new()
+  var player = Player.in_whole_tune()
   expect player.state.tune.notes[0].dynamic == :mp
 
   lit = player.frame().runs()[19..22].flat_map(runs => runs.filter(run => run.style.reverse))
@@ -357,7 +292,7 @@ test "the chart lights just the orders that play the coming note" {
 }
 
 test "the picture shows who's pressing and who's straggling, and not what was called" {
-  var player = Player.new()
+  var player = Player.in_whole_tune()
   player.press("f", ticks: 40)
   player.press(" r", ticks: 7)
 
@@ -369,12 +304,10 @@ test "the picture shows who's pressing and who's straggling, and not what was ca
 
 test "the string takes the color of the tone" {
   (keys, color) = each(("ff", paint.dynamic_color(:mp)), ("f ", paint.alarm.color))
-  var player = Player.new()
+  var player = Player.in_whole_tune()
   player.press(keys, ticks: 40)
   expect player.frame().runs()[14].first_where(run => run.text == "╬")?.style.color == color
 }
-
-fn Player.long_note(edit self) -> Text { Text(@screen().lines()[22].trim()) }
 
 test "the next long note is shown until it begins, to a player or a watcher" {
   var player = Player.at_title(seed: 0)
@@ -393,23 +326,9 @@ test "the next long note is shown until it begins, to a player or a watcher" {
   }
 }
 
-// A player at the start of a phrase of Barn practice #0.
-fn Player.practicing(digit: Str) -> Player {
-  var player = Player.at_title(seed: 0)
-  player.press(digit)
-  player
-}
-
-// The review's list, with single spaces between its words.
-fn Player.entries(edit self) -> List<Text> {
-  lines = @screen().lines()[15..23].map(line => line.words().list().join(" "))
-  lines.filter(line => not line.is_empty())
-}
-
-fn Player.heading(edit self) -> Text { @screen().lines()[0].words().list().join(" ") }
-
 test "a phrase starts as the old fiddler has it, and following its hints is flawless" {
-  var player = Player.practicing("3")
+  var player = Player.at_title(seed: 0)
+  player.press("3")
   expect player.state.stage == :title
 
   player.press("2")
@@ -421,7 +340,7 @@ test "a phrase starts as the old fiddler has it, and following its hints is flaw
   expect player.hints()[5..]
     == [at(245, :slower), at(260, :reverse), at(275, :faster), at(290, :faster)]
 
-  player.perform()
+  player.finish_with_hints()
   expect player.heading() == "Practicing phrase 2 Barn practice #0 3/3 score 100"
   expect player.screen().contains("nobody fell") and player.screen().contains("enter whole tune")
   expect player.entries() == [
@@ -439,8 +358,8 @@ test "a phrase starts as the old fiddler has it, and following its hints is flaw
 }
 
 test "a practice that misses the turn has no hair for its long note" {
-  var player = Player.practicing("2")
-  player.play(player.hints()[..5] + [at(290, :faster)])
+  var player = Player.in_phrase(2)
+  player.finish_with_calls(player.hints()[..5] + [at(290, :faster)])
   expect player.heading().ends_with("score 66")
   expect player.entries() == [
     "4 mf sweet needs 6/9 m had 21 m used 9 m",
@@ -453,8 +372,10 @@ test "a practice that misses the turn has no hair for its long note" {
 }
 
 test "running short before a practice's first note is charted, and costs nothing" {
-  var player = Player.practicing("2")
-  player.play([at(0, :faster), at(0, :faster), at(60, :slower), at(60, :slower)] + player.hints())
+  var player = Player.in_phrase(2)
+  player.finish_with_calls(
+    [at(0, :faster), at(0, :faster), at(60, :slower), at(60, :slower)] + player.hints()
+  )
   expect player.heading().ends_with("3/3 score 100")
     and player.screen().contains("No note ran short")
   expect player.entries().filter(line => not line.starts_with("old")) == [
@@ -468,9 +389,9 @@ test "running short before a practice's first note is charted, and costs nothing
 }
 
 test "a practice that ends in a pileup starts again with nobody down" {
-  var player = Player.practicing("2")
+  var player = Player.in_phrase(2)
   (fresh, opening) = (copy player.state, player.screen())
-  player.play([at(0, :reverse)])
+  player.finish_with_calls([at(0, :reverse)])
   expect player.heading().ends_with("score 22") and player.screen().contains("there were 6 falls")
 
   entries = player.entries()
@@ -482,19 +403,9 @@ test "a practice that ends in a pileup starts again with nobody down" {
   expect player.state == fresh and player.screen() == opening
 }
 
-// The first six calls of Barn practice #0, which lead up to its first long note.
-const opening_calls: List<Cue> = [
-  at(40, :faster),
-  at(55, :faster),
-  at(135, :slower),
-  at(150, :reverse),
-  at(250, :reverse),
-  at(265, :faster),
-]
-
 test "a note that's broken by a turn has used its hair both ways" {
-  var player = Player.practicing("1")
-  player.play(opening_calls + [at(360, :slower), at(380, :reverse), at(380, :faster)])
+  var player = Player.in_phrase(1)
+  player.finish_with_calls(opening_calls + [at(360, :slower), at(380, :reverse), at(380, :faster)])
   expect player.heading().ends_with("score 77")
   expect player.entries()[4..] == [
     "3 mp rough broken by a turn needs 18 m had 23 m used 16 m",
@@ -519,7 +430,7 @@ test "the menu, a pause and any review offer the phrases, and a digit starts one
   player.press("03459")
   expect player.screen() == before
   player.press("2")
-  expect player.state == Player.practicing("2").state
+  expect player.state == Player.in_phrase(2).state
 }
 
 test "a digit does nothing while the music runs" {
@@ -531,17 +442,17 @@ test "a digit does nothing while the music runs" {
 }
 
 test "a practice's pause leads to the phrase afresh, or to a menu that plays the whole tune" {
-  var player = Player.practicing("2")
+  var player = Player.in_phrase(2)
   player.press("f", ticks: 10)
   player.press("pa")
-  expect player.state == Player.practicing("2").state
+  expect player.state == Player.in_phrase(2).state
 
   player.press("pm" + each("\r", "w"))
   expect player.heading().ends_with("Barn practice #0 0/6 score 0")
 }
 
 test "the old fiddler plays just the phrase, and ends at the menu or hands it back" {
-  var player = Player.practicing("2")
+  var player = Player.in_phrase(2)
   player.wait_for_end()
   player.press("wfr", ticks: 409)
   expect player.heading() == "Practicing phrase 2 Barn practice #0 3/3 score 100"
@@ -550,33 +461,16 @@ test "the old fiddler plays just the phrase, and ends at the menu or hands it ba
     expect player.screen().contains(">  Barn practice") and player.state.tune.seed == 0
   } else {
     player.press(each("\r", "pa"))
-    expect player.state == Player.practicing("2").state
+    expect player.state == Player.in_phrase(2).state
   }
 }
 
 test "a practice has the hints that are due before it ends, and h switches them" {
-  var player = Player.practicing("1")
+  var player = Player.in_phrase(1)
   player.press("", ticks: 465)
   expect player.screen().lines()[9].trim() == "↓  ←"
   player.press("h")
   expect player.screen().lines()[9].is_blank()
-}
-
-// Types the hints by the clock, which takes `slowness` times as long over each tick. Returns how
-// long the music ran.
-fn Player.perform_by_the_clock(edit self, slowness: Int) -> Duration {
-  hints = @hints()
-  var beats = 0
-  while @state.stage is :playing {
-    for cue in hints {
-      if cue.tick * slowness == beats { @press(key_for(cue.call, :arrows)) }
-    }
-
-    @press("", ticks: 1)
-    beats += 1
-  }
-
-  50ms * beats
 }
 
 test "half speed slows only the clock, and only in practices" {
@@ -592,7 +486,7 @@ test "half speed slows only the clock, and only in practices" {
 
   // A pause starts the clock afresh, so the first tick is as long as the rest.
   player.press("pp")
-  expect player.perform_by_the_clock(slowness) == 28s * slowness
+  expect player.finish_with_hints_by_the_clock(slowness) == 28s * slowness
   expect player.heading().ends_with("3/3 score 100")
 
   entries = player.entries()
@@ -601,29 +495,30 @@ test "half speed slows only the clock, and only in practices" {
   }
 
   player.press("w")
-  expect player.perform_by_the_clock(slowness) == 28s * slowness
+  expect player.finish_with_hints_by_the_clock(slowness) == 28s * slowness
   player.press("5")
   while player.state.stage is :playing { player.state.tick() }
 
   player.press("\rt")
   expect not player.screen().contains("half speed")
-  expect player.perform_by_the_clock(1) == 109s
+  expect player.finish_with_hints_by_the_clock(1) == 109s
 
   player.press("t5")
   expect player.screen().contains("half speed") == (slowness == 2)
-  expect player.perform_by_the_clock(slowness) == 28s * slowness
+  expect player.finish_with_hints_by_the_clock(slowness) == 28s * slowness
 }
 
 test "t switches half speed on and off, in a practice or in its pause" {
   (keys, ticks) = each(("t", 10), ("tt", 20), ("ptp", 10), ("tptp", 20))
-  var player = Player.practicing("1")
+  var player = Player.in_phrase(1)
   player.press(keys + "pp", ticks: 20)
   expect player.state.performance.now() == ticks
   expect player.screen().contains("half speed") == (ticks == 10)
 }
 
 test "at half speed, every time and speed that's shown is still the tune's" {
-  var full = Player.practicing("2"), half = Player.practicing("2tpp")
+  var full = Player.in_phrase(2), half = Player.in_phrase(2)
+  half.press("tpp")
   full.press("", ticks: 30)
   half.press("", ticks: 60)
   expect half.screen().lines()[1..] == full.screen().lines()[1..]
@@ -631,8 +526,7 @@ test "at half speed, every time and speed that's shown is still the tune's" {
 }
 
 test "a whole tune's review suggests the phrase with the fewest points, the earliest on a tie" {
-  var player = Player.at_title(seed: 0)
-  player.press("\r")
+  var player = Player.in_whole_tune(seed: 0)
   (calls, score, advice) = each(
     (List<Cue>(), 0, "  Try phrase 1, which earned the fewest points."),
     (
@@ -642,27 +536,19 @@ test "a whole tune's review suggests the phrase with the fewest points, the earl
     ),
     (player.hints(), 100, ""),
   )
-  player.play(calls)
+  player.finish_with_calls(calls)
   expect player.heading().ends_with("score {score}")
   expect player.screen().lines()[14].trim() == "1-2 practice a phrase" + advice
 }
 
 test "a practice's review suggests nothing" {
-  var player = Player.practicing("2")
+  var player = Player.in_phrase(2)
   player.wait_for_end()
   expect player.screen().lines()[14].trim() == "1-2 practice a phrase"
 }
 
-fn Player.is_paused_at(edit self, tick: Int, gauge: Str) -> Bool {
-  screen = @screen()
-  @elapsed() == tick and screen.contains("Paused") and screen.contains(" {gauge}")
-}
-
-// The review's chart, with the rows above and below it that mark running short.
-fn Player.chart(edit self) -> Text { @screen().lines()[2..12].join("\n") }
-
 test "b goes back no further than the start, and forgets a call at that very moment" {
-  var player = Player.practicing("2")
+  var player = Player.in_phrase(2)
   player.press("r", ticks: 40)
   expect player.screen().contains("Pileup! 6 down")
 
@@ -675,13 +561,13 @@ test "b goes back no further than the start, and forgets a call at that very mom
   expect player.state == state and player.screen() == screen
 
   player.press("p")
-  player.perform()
+  player.finish_with_hints()
   expect player.heading().ends_with("3/3 score 100") and player.screen().contains("nobody fell")
   expect not player.chart().contains("@")
 }
 
 test "whoever was down at the moment gone back to is down again, for as long" {
-  var player = Player.practicing("2")
+  var player = Player.in_phrase(2)
   player.press("r", ticks: 80)
   expect player.screen().contains("Pileup! 4 down")
 
@@ -692,14 +578,14 @@ test "whoever was down at the moment gone back to is down again, for as long" {
   player.wait_for_end()
   expect player.heading().ends_with("score 22") and player.screen().contains("there were 6 falls")
 
-  var straight = Player.practicing("2")
-  straight.play([at(0, :reverse)])
+  var straight = Player.in_phrase(2)
+  straight.finish_with_calls([at(0, :reverse)])
   expect player.state == straight.state
 }
 
 test "b goes back from a pause too" {
-  var player = Player.practicing("2")
-  player.make(player.hints()[..4])
+  var player = Player.in_phrase(2)
+  player.make_calls(player.hints()[..4])
   player.wait_until(120)
   expect player.order().pace == 3
 
@@ -708,9 +594,10 @@ test "b goes back from a pause too" {
 }
 
 test "b takes back a pileup in the long note, by the tune's seconds at either speed" {
-  (keys, is_half_speed) = each(("1", false), ("1tpp", true))
-  var player = Player.practicing(keys)
-  player.make(opening_calls + [at(360, :reverse)])
+  (keys, is_half_speed) = each(("", false), ("tpp", true))
+  var player = Player.in_phrase(1)
+  player.press(keys)
+  player.make_calls(opening_calls + [at(360, :reverse)])
   player.wait_until(400)
   expect player.screen().contains("Pileup!")
 
@@ -725,8 +612,8 @@ test "b takes back a pileup in the long note, by the tune's seconds at either sp
 }
 
 test "each b goes back again, and the review has nothing of the running short" {
-  var player = Player.practicing("1")
-  player.make(opening_calls + [at(340, :faster), at(340, :faster)])
+  var player = Player.in_phrase(1)
+  player.make_calls(opening_calls + [at(340, :faster), at(340, :faster)])
   player.wait_until(440)
   expect player.screen().contains("Out of hair!")
 
@@ -741,14 +628,13 @@ test "each b goes back again, and the review has nothing of the running short" {
   }
 
   player.press("p")
-  player.play([at(265, :faster)])
+  player.finish_with_calls([at(265, :faster)])
   expect player.heading().ends_with("3/3 score 100") and not player.chart().contains("×")
 }
 
 test "b doesn't pause a whole tune or back it up" {
-  var player = Player.at_title(seed: 0)
-  player.press("\r")
-  player.make(opening_calls[..2])
+  var player = Player.in_whole_tune(seed: 0)
+  player.make_calls(opening_calls[..2])
   player.wait_until(100)
   before = copy player.state
   player.press("b")
@@ -788,7 +674,7 @@ test "the pause of the player's own practice names b, and its keys still fit" {
 }
 
 test "half speed and the hints stay as they were last set" {
-  var player = Player.practicing("2")
+  var player = Player.in_phrase(2)
   player.press("", ticks: 40)
   (keys, is_half_speed, has_hints) =
     each(("", false, true), ("t", true, true), ("h", false, false), ("hpt", true, false))
@@ -803,8 +689,8 @@ test "half speed and the hints stay as they were last set" {
 test "b shows just the screen that a pause at that moment did" {
   // The first is within a second of the reversal, so that its shout is back too.
   moment = each(30, 45, 80)
-  var player = Player.practicing("2")
-  player.make([at(0, :press), at(20, :reverse)])
+  var player = Player.in_phrase(2)
+  player.make_calls([at(0, :press), at(20, :reverse)])
   player.wait_until(moment)
   player.press("p")
   before = player.frame().runs()
@@ -816,8 +702,8 @@ test "b shows just the screen that a pause at that moment did" {
 
 test "b stops at the end of a graded note, whose grade stands" {
   // The first note is played too softly, and ends at tick 135.
-  var player = Player.practicing("1")
-  player.make([at(40, :faster), at(135, :faster)])
+  var player = Player.in_phrase(1)
+  player.make_calls([at(40, :faster), at(135, :faster)])
   player.wait_until(155)
   graded = copy player.state.performance.verdicts
   expect player.heading().ends_with("1/3 score 11")
@@ -832,13 +718,13 @@ test "b stops at the end of a graded note, whose grade stands" {
 }
 
 test "a note that's under way is graded without the time that was taken back" {
-  var player = Player.practicing("1"), flawless = Player.practicing("1")
-  player.make(opening_calls + [at(430, :reverse)])
+  var player = Player.in_phrase(1), flawless = Player.in_phrase(1)
+  player.make_calls(opening_calls + [at(430, :reverse)])
   player.wait_until(464)
   player.press("bp")
   player.wait_for_end()
 
-  flawless.play(opening_calls)
+  flawless.finish_with_calls(opening_calls)
   expect player.screen() == flawless.screen() and player.heading().ends_with("3/3 score 100")
 }
 
@@ -863,29 +749,6 @@ test "with Caps Lock on, the player can watch, and back a practice up" {
   expect player.is_paused_at(40, "30 m →")
 }
 
-// Every kind of screen, by what leads to it from the menu.
-table Screen           | keys: Str | waits: Bool | more_keys: Str {
-  menu                 | ""        | false       | ""
-  tune                 | "\rff"    | false       | ""
-  tune_pause           | "\rff"    | false       | "p"
-  tune_review          | "\r"      | true        | ""
-  watched_tune         | "w"       | false       | ""
-  watched_tune_pause   | "w"       | false       | "p"
-  practice             | "2"       | false       | ""
-  practice_pause       | "2"       | false       | "p"
-  practice_review      | "2"       | true        | ""
-  watched_phrase       | "2"       | true        | "w"
-  watched_phrase_pause | "2"       | true        | "wp"
-}
-
-fn Player.at(screen: Screen) -> Player {
-  var player = Player.at_title(seed: 0)
-  player.press(screen.keys, ticks: 5)
-  while screen.waits and player.state.stage is :playing { player.state.tick() }
-  player.press(screen.more_keys)
-  player
-}
-
 test "a capital does just what its small letter does, on every screen" {
   screen = each(Screen.all)
   for letter in "abcdefghijklmnopqrstuvwxyz".chars {
@@ -897,8 +760,6 @@ test "a capital does just what its small letter does, on every screen" {
   }
 }
 
-fn Player.has_hints(edit self) -> Bool { not @screen().lines()[9].is_blank() }
-
 test "h does nothing while the old fiddler plays, or in a pause of that" {
   var player = Player.at_title(seed: 0)
   player.press(each("wh\r", "wphp\r"))
@@ -906,8 +767,8 @@ test "h does nothing while the old fiddler plays, or in a pause of that" {
 }
 
 test "h hides the hints in the pause after b, which stays paused" {
-  var player = Player.practicing("1")
-  player.make(opening_calls[..2])
+  var player = Player.in_phrase(1)
+  player.make_calls(opening_calls[..2])
   player.wait_until(100)
   player.press("bh", ticks: 5)
   expect not player.has_hints() and player.is_paused_at(40, "30 m →")
@@ -948,8 +809,8 @@ test "whatever is pressed while watching, the player's hints stay as they were" 
 const stop_words = "b can't go back past a graded note"
 
 test "the pause says why b has stopped at a graded note" {
-  var player = Player.practicing("1")
-  player.make(opening_calls + [at(340, :faster), at(340, :faster)])
+  var player = Player.in_phrase(1)
+  player.make_calls(opening_calls + [at(340, :faster), at(340, :faster)])
   player.wait_until(472)
   player.press("b")
   expect player.is_paused_at(465, "0 m →") and player.heading().contains("3/3")
@@ -969,8 +830,9 @@ test "a pause that no graded note stops b at doesn't say so" {
     ("2", [], 40, "b", 0),
     ("\r", [], 135, "p", 135),
   )
-  var player = Player.practicing(opening)
-  player.make(calls)
+  var player = Player.at_title(seed: 0)
+  player.press(opening)
+  player.make_calls(calls)
   player.wait_until(ticks)
   player.press(key)
   expect player.state.stage == :paused and player.elapsed() == paused_at
@@ -992,8 +854,8 @@ test "only the player's own practice says so, when it's paused just as one of it
 }
 
 test "a pileup in the long note is marked over that note, at the bow's height" {
-  var player = Player.practicing("1")
-  player.play(opening_calls + [at(360, :reverse)])
+  var player = Player.in_phrase(1)
+  player.finish_with_calls(opening_calls + [at(360, :reverse)])
   expect player.heading().ends_with("score 77") and player.screen().contains("there were 6 falls")
 
   lines = player.screen().lines()
@@ -1002,12 +864,11 @@ test "a pileup in the long note is marked over that note, at the bow's height" {
 }
 
 test "a tune that misses only its last hint earns the next level, and a phrase to practice" {
-  var player = Player.at_title(seed: 0)
-  player.press("\r")
+  var player = Player.in_whole_tune(seed: 0)
   hints = player.hints()
   expect hints[hints.size - 1] == at(695, :faster)
 
-  player.play(hints[..hints.size - 1])
+  player.finish_with_calls(hints[..hints.size - 1])
   lines = player.screen().lines()
   expect player.heading().ends_with("6/6 score 88")
   expect lines[1] == " Hats fly into the air. No note ran short, and nobody fell."
@@ -1016,9 +877,8 @@ test "a tune that misses only its last hint earns the next level, and a phrase t
 }
 
 test "a tune that's given up halfway earns only a new tune" {
-  var player = Player.at_title(seed: 0)
-  player.press("\r")
-  player.play(opening_calls)
+  var player = Player.in_whole_tune(seed: 0)
+  player.finish_with_calls(opening_calls)
   lines = player.screen().lines()
   expect player.heading().ends_with("6/6 score 50")
   expect lines[1] == " A polite cough. 3 notes ran short, and nobody fell."
