@@ -419,18 +419,16 @@ test "a note that's broken by a turn has used its hair both ways" {
 }
 
 test "the menu, a pause and any review offer the phrases, and a digit starts one" {
-  var player = Player.at_title(seed: 0)
-  (keys, waits) =
-    each(("", false), ("\rp", false), ("wp", false), ("1p", false), ("\r", true), ("1", true))
-  player.press(keys)
-  if waits { player.wait_for_end() }
+  var player = Player.at(each(Screen.all.filter(screen => screen.stage is not :playing)))
   before = player.screen()
   expect before.contains("1-2 practice a phrase") and before.contains("q quit")
 
   player.press("03459")
   expect player.screen() == before
-  player.press("2")
-  expect player.state == Player.in_phrase(2).state
+
+  number = each(1, 2)
+  player.press("{number}")
+  expect player.state == Player.in_phrase(number).state
 }
 
 test "a digit does nothing while the music runs" {
@@ -645,22 +643,12 @@ test "b doesn't pause a whole tune or back it up" {
 }
 
 test "b does nothing outside the player's own practice, and isn't named there" {
-  var player = Player.at_title(seed: 0)
-  (opening, ticks, keys, stage) = each(
-    ("\rff", 100, "p", game.Stage.paused),
-    ("\r", 815, "", :review),
-    ("w", 100, "", :playing),
-    ("w", 100, "p", :paused),
-    ("2", 410, "w", :playing),
-    ("2", 410, "wp", :paused),
-    ("2", 410, "", :review),
-    ("2", 100, "pm", :title),
-    ("", 0, "", :title),
-  )
-  player.press(opening, ticks)
-  for key in keys.chars { player.press("{key}", ticks: 70) }
+  elsewhere = Screen.all.filter(screen => screen is not :practice | :practice_pause)
+
+  // This is long enough that there would be a full 3 seconds to take back.
+  var player = Player.at(each(elsewhere), ticks: 100)
   (state, screen) = (copy player.state, player.screen())
-  expect state.stage == stage and not screen.contains("b back")
+  expect not screen.contains("b back")
 
   player.press("b")
   expect player.state == state and player.screen() == screen
@@ -841,7 +829,7 @@ test "a pause that no graded note stops b at doesn't say so" {
 
 test "only the player's own practice says so, when it's paused just as one of its notes ends" {
   screen = each(Screen.tune, :watched_tune, :practice, :watched_phrase)
-  var player = Player.at(screen)
+  var player = Player.at(screen, ticks: 0)
   ends = if screen is :practice { player.state.performance.notes.map(note => note.end) } else { [] }
   while player.state.stage is :playing {
     expect not player.screen().contains(stop_words)

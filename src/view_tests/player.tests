@@ -3,7 +3,7 @@
 import extra/term_ui as ui
 import extra/tui { Frame }
 import ../bowings { at, key_for }
-import ../game { Game }
+import ../game { Game, Stage }
 import ../order { Order }
 import ../performance { Cue }
 import ../view
@@ -41,26 +41,31 @@ pub fn Player.in_phrase(number: Int) -> Player {
   player
 }
 
-// Every kind of screen, by what leads to it from the menu.
-pub table Screen       | keys: Str | waits: Bool | more_keys: Str {
-  menu                 | ""        | false       | ""
-  tune                 | "\rff"    | false       | ""
-  tune_pause           | "\rff"    | false       | "p"
-  tune_review          | "\r"      | true        | ""
-  watched_tune         | "w"       | false       | ""
-  watched_tune_pause   | "w"       | false       | "p"
-  practice             | "2"       | false       | ""
-  practice_pause       | "2"       | false       | "p"
-  practice_review      | "2"       | true        | ""
-  watched_phrase       | "2"       | true        | "w"
-  watched_phrase_pause | "2"       | true        | "wp"
+// Every kind of screen, by what leads to it from the menu of Barn practice #0.
+pub table Screen       | stage: Stage | keys: Str | waits: Bool | more_keys: Str {
+  menu                 | :title       | ""        | false       | ""
+  menu_after_practice  | :title       | "2"       | false       | "pm"
+  menu_after_watching  | :title       | "w"       | true        | ""
+  tune                 | :playing     | "\rff"    | false       | ""
+  tune_pause           | :paused      | "\rff"    | false       | "p"
+  tune_review          | :review      | "\r"      | true        | ""
+  watched_tune         | :playing     | "w"       | false       | ""
+  watched_tune_pause   | :paused      | "w"       | false       | "p"
+  practice             | :playing     | "2"       | false       | ""
+  practice_pause       | :paused      | "2"       | false       | "p"
+  practice_review      | :review      | "2"       | true        | ""
+  watched_phrase       | :playing     | "2"       | true        | "w"
+  watched_phrase_pause | :paused      | "2"       | true        | "wp"
 }
 
-pub fn Player.at(screen: Screen) -> Player {
+// That many ticks go by after the first keys, and again after each of the others.
+pub fn Player.at(screen: Screen, ticks: Int = 5) -> Player {
   var player = Player.at_title(seed: 0)
-  player.press(screen.keys, ticks: 5)
+  player.press(screen.keys, ticks)
   while screen.waits and player.state.stage is :playing { player.state.tick() }
-  player.press(screen.more_keys)
+  _ = player.screen()
+  for key in screen.more_keys.chars { player.press("{key}", ticks) }
+  expect player.state.stage == screen.stage
   player
 }
 
