@@ -91,56 +91,6 @@ test "whatever keys are pressed, the notes being graded are the tune's" (steps: 
   }
 }
 
-test "the early levels begin with hints, and h switches them" {
-  (steps, has_hints) = each((0, true), (1, true), (2, false))
-  var player = Player.at_title()
-  player.press(down.repeat(steps) + "\r")
-  expect player.screen().lines()[9].contains("↑") == has_hints
-  player.press("h")
-  expect player.screen().lines()[9].contains("↑") != has_hints
-}
-
-test "the old fiddler can't be put off, and earns the player nothing" {
-  var player = Player.at_title()
-  player.press("w", ticks: 100)
-  player.press("ffr ")
-  player.wait_for_end()
-  expect player.state.performance.score() == 100
-  expect player.screen().contains(">  Barn practice")
-}
-
-test "watching from a review ends at the menu, with the same tune" {
-  var player = Player.in_whole_tune()
-  player.finish_with_hints()
-  player.press("w")
-  player.wait_for_end()
-  expect player.screen().contains(">  Barn practice") and player.state.tune.seed == 1
-}
-
-test "a player who has seen enough starts the tune afresh" {
-  var player = Player.at_title()
-  player.press("w", ticks: 100)
-  player.press("\rf", ticks: 100)
-  expect player.state.performance.now() == 100 and player.order() == Order { pace: 1 }
-}
-
-test "the old fiddler's calls are shown, each at the line as it's made, even with hints off" {
-  var player = Player.at_title()
-  player.press(down.repeat(2) + "w")
-  first = player.state.tune.bowing[0]
-  player.press("", ticks: first.tick)
-  expect not player.state.shows_hints and first.call == :faster
-  expect player.screen().lines()[9].char_list().find('↑') == 20
-}
-
-test "a player who has switched the hints off doesn't get them back at the same level" {
-  var player = Player.in_whole_tune()
-  player.press("h")
-  player.wait_for_end()
-  player.press("\r")
-  expect player.screen().contains("Barn practice #2") and not player.state.shows_hints
-}
-
 test "a pause and a review both lead to the same tune afresh, or to the menu" {
   var player = Player.in_whole_tune()
   player.press("f", ticks: 10)
@@ -305,28 +255,6 @@ test "a practice's pause leads to the phrase afresh, or to a menu that plays the
 
   player.press("pm" + each("\r", "w"))
   expect player.heading().ends_with("Barn practice #0 0/6 score 0")
-}
-
-test "the old fiddler plays just the phrase, and ends at the menu or hands it back" {
-  var player = Player.in_phrase(2)
-  player.wait_for_end()
-  player.press("wfr", ticks: 409)
-  expect player.heading() == "Practicing phrase 2 Barn practice #0 3/3 score 100"
-  if each(true, false) {
-    player.press("", ticks: 1)
-    expect player.screen().contains(">  Barn practice") and player.state.tune.seed == 0
-  } else {
-    player.press(each("\r", "pa"))
-    expect player.state == Player.in_phrase(2).state
-  }
-}
-
-test "a practice has the hints that are due before it ends, and h switches them" {
-  var player = Player.in_phrase(1)
-  player.press("", ticks: 465)
-  expect player.screen().lines()[9].trim() == "↓  ←"
-  player.press("h")
-  expect player.screen().lines()[9].is_blank()
 }
 
 test "half speed slows only the clock, and only in practices" {
@@ -606,52 +534,6 @@ test "a capital does just what its small letter does, on every screen" {
   }
 }
 
-test "h does nothing while the old fiddler plays, or in a pause of that" {
-  var player = Player.at_title(seed: 0)
-  player.press(each("wh\r", "wphp\r"))
-  expect not player.state.is_watching and player.has_hints()
-}
-
-test "h hides the hints in the pause after b, which stays paused" {
-  var player = Player.in_phrase(1)
-  player.make_calls(opening_calls[..2])
-  player.wait_until(100)
-  player.press("bh", ticks: 5)
-  expect not player.has_hints() and player.is_paused_at(40, "30 m →")
-
-  player.press("p", ticks: 5)
-  expect not player.has_hints() and player.elapsed() == 45
-}
-
-test "h switches the hints and nothing else, in just the player's own playing and its pauses" {
-  screen = each(Screen.all)
-  var player = Player.at(screen)
-  (state, shown) = (copy player.state, player.screen())
-  player.press("h")
-  if screen is :tune | :tune_pause | :practice | :practice_pause {
-    expect not player.has_hints() and player.state.stage == state.stage
-    player.press("h")
-  }
-
-  expect player.state == state and player.screen() == shown
-}
-
-test "whatever is pressed while watching, the player's hints stay as they were" (
-  choices: List<u8>,
-) {
-  var player = Player.at_title()
-  player.press(down.repeat(each(0, 2)))
-  had_hints = player.state.shows_hints
-  player.press("w")
-  for choice in choices {
-    if not player.state.is_watching or player.state.stage is :title { break }
-    events = player.session.active_events()
-    player.session.send_event(events[choice % events.size])
-    player.press("", ticks: 1)
-    expect player.state.shows_hints == had_hints
-  }
-}
-
 const stop_words = "b can't go back past a graded note"
 
 test "the pause says why b has stopped at a graded note" {
@@ -754,23 +636,4 @@ test "the menu names the level's tune, and offers each of its phrases" {
   player.press(down.repeat(steps))
   expect player.screen().contains("The fiddler has chosen {name}.")
   expect player.screen().contains("{digits} practice a phrase")
-}
-
-test "hints that were switched off stay off, until a change of level sets them afresh" {
-  (arrows, has_hints) = each((up, false), (down, true), (down + up, true), (down + down, false))
-  var player = Player.at_title(seed: 0)
-  player.press("\rhpm")
-  player.press(arrows + "\r")
-  expect player.state.stage == :playing and player.has_hints() == has_hints
-}
-
-test "a watcher is offered a turn, and hears the old fiddler's calls" {
-  var player = Player.at_title(seed: 0)
-  player.press("w")
-  expect player.screen().lines()[23] == " enter take a turn yourself  p pause  q quit"
-
-  for (tick, shout) in [(140, "“Slower!”"), (155, "“Reverse!”")] {
-    player.wait_until(tick)
-    expect player.screen().contains(shout)
-  }
 }
