@@ -1,7 +1,6 @@
 // What tests share for writing down calls, typing them and playing notes by them.
-import ./note { Note }
-import ./order { Call }
-import ./performance { Cue, Melody }
+import ./note { Melody, Note }
+import ./order { Call, Cue }
 
 pub fn at(tick: Size, call: Call) -> Cue { Cue { tick, call } }
 

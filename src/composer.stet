@@ -5,8 +5,7 @@ import ./crew { max_lag }
 import ./fiddle { Fiddle }
 import ./level { Level }
 import ./note { Note, Pitch }
-import ./order { Call, ticks_per_second }
-import ./performance { Cue }
+import ./order { Call, Cue, ticks_per_second }
 import ./stroke { Stroke }
 import ./tone { Dynamic }
 

@@ -1,5 +1,5 @@
 import ./bowings { at }
-import ./performance { Cue }
+import ./order { Cue }
 
 fn Fiddle.play(edit self, calls: [Call], ticks: Int) -> List<Sample> {
   for call in calls { @call(call) }

@@ -2,9 +2,9 @@
 import extra/tui { Frame, Style }
 import ./fiddle { Sample }
 import ./note { Note, Verdict }
-import ./order { Call, Order }
+import ./order { Call, Cue, Order }
 import ./paint { alarm, dynamic_color, faint, grade_style, hair_label, screen_columns, tone_style }
-import ./performance { Cue, Performance }
+import ./performance { Performance }
 import ./tone { Dynamic }
 
 const ticks_per_column = 5

@@ -1,4 +1,5 @@
 import extra/tui { Color }
+import ./bowings { at }
 import ./tune { Tune }
 
 // Returns the lane partway through three notes, after these calls were made at the start.
@@ -41,7 +42,7 @@ test "each kind of trouble has its own mark, which needs no color" {
 test "hints show which way each press and reverse goes" {
   calls = [Call.faster, :press, :press, :slower, :reverse, :reverse]
   var frame = Frame.new((80, 1))
-  draw_hints(edit frame, 0, List.filled_by(6, i => Cue { tick: 10 * i + 10, call: calls[i] }), 0)
+  draw_hints(edit frame, 0, List.filled_by(6, i => at(10 * i + 10, calls[i])), 0)
   expect frame.text().trim() == "┴ ↑ ● ○ ↓ ← →"
 }
 
@@ -90,7 +91,7 @@ test "each note that has gone by is labeled with its own grade" {
 
 // Returns the verdict on one note, and the lane as that note ends.
 fn turning_in(wanted: Note, pace: Size, turn: Size) -> (Verdict, Text) {
-  bowing = List.filled(pace, Cue { tick: 0, call: :faster }) + [Cue { tick: turn, call: :reverse }]
+  bowing = List.filled(pace, at(0, :faster)) + [at(turn, :reverse)]
   var shown = Performance.new([wanted]), frame = Frame.new((80, 8))
   for _ in 0..wanted.end { shown.follow(bowing) }
   draw(edit frame, 0, shown)

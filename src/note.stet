@@ -12,6 +12,12 @@ pub data Note { start: Size, end: Size, dynamic: Dynamic, pitch: Pitch = 0 } whe
 
 pub fn Note.ticks(self) -> Int { @end - @start }
 
+// Notes in the order that they're played, with none overlapping.
+pub type Melody = List<Note>
+  where not it.is_empty() and every i in 0..it.size {
+    every j in 0..i { it[j].end <= it[i].start }
+  }
+
 pub table Grade | points: Int {
   lost          | 0
   rough         | 1

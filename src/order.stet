@@ -13,6 +13,9 @@ pub const speed_per_pace = 1000 / ticks_per_second
 
 pub type Call = faster | slower | press | reverse
 
+// A call, and the number of ticks that have been played when it's made.
+pub data Cue { tick: Size, call: Call }
+
 pub table Direction | sign: Int {
   left              | -1
   right             | 1

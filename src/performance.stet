@@ -2,19 +2,10 @@
 // note so far. Ticks always count from the beginning of the tune.
 import ./bow { bow_length }
 import ./fiddle { Fiddle, Sample }
-import ./note { Grade, Note, Verdict, judge }
-import ./order { Call, ticks_per_second }
+import ./note { Grade, Melody, Note, Verdict, judge }
+import ./order { Call, Cue, ticks_per_second }
 import ./phrase { notes_per_phrase, phrase_count }
 import ./tone { tone_of }
-
-// Notes in the order that they're played, with none overlapping.
-pub type Melody = List<Note>
-  where not it.is_empty() and every i in 0..it.size {
-    every j in 0..i { it[j].end <= it[i].start }
-  }
-
-// A call, and the number of ticks that have been played when it's made.
-pub data Cue { tick: Size, call: Call }
 
 // The last grade stays on the screen for this long.
 const closing_ticks = ticks_per_second

@@ -1,8 +1,9 @@
 import random
 import ./bowings { at, at_once, two_long_notes }
 import ./level { Level }
-import ./order { Call }
-import ./performance { Cue, Melody, rehearse }
+import ./note { Melody }
+import ./order { Call, Cue }
+import ./performance { rehearse }
 import ./tune { Seed, Tune }
 
 fn review_of(melody: Melody, bowing: [Cue]) -> List<Text> {

@@ -1,6 +1,6 @@
 // The time axis of the review's chart. A column can be well over a second, so the axis bends a
 // little, to give each note and each gap between notes whole columns of its own.
-import ./performance { Melody }
+import ./note { Melody }
 
 pub const chart_columns = 72
 

@@ -2,7 +2,9 @@
 import random { Rng }
 import ./composer
 import ./level { Level }
-import ./performance { Cue, Melody, Performance, is_played_by, rehearse }
+import ./note { Melody }
+import ./order { Cue }
+import ./performance { Performance, is_played_by, rehearse }
 
 pub const seed_count = 1_000_000
 

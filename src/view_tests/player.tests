@@ -4,8 +4,7 @@ import extra/term_ui as ui
 import extra/tui { Frame }
 import ../bowings { at, key_for }
 import ../game { Game, Stage }
-import ../order { Order }
-import ../performance { Cue }
+import ../order { Cue, Order }
 import ../view
 
 pub data Player { state: Game, session: ui.Session }

@@ -1,7 +1,6 @@
 // A whole tune, from the menu through its pause to its review, and what that leads to.
 import ../bowings { at, down, left, right, up }
-import ../order { Order }
-import ../performance { Cue }
+import ../order { Cue, Order }
 import ./player { Player, opening_calls }
 
 test "the title offers each level, and stops at the first and the last" {
