@@ -2,8 +2,9 @@
 import ./fiddle { Fiddle }
 import ./level { Level }
 import ./order { Call }
-import ./performance { Performance, is_played_by, replayed }
+import ./performance { Performance }
 import ./phrase { phrase_count }
+import ./replay { is_played_by, replayed }
 import ./tune { Seed, Tune, seed_count }
 
 // The score that earns a place at the next level.

@@ -5,6 +5,10 @@ import ./fiddle { Fiddle, Sample }
 import ./note { Grade, Melody, Note, Verdict, judge }
 import ./order { Call, Cue, ticks_per_second }
 import ./phrase { notes_per_phrase, phrase_count }
+import ./replay {
+  after_cues, cues_before, fiddle_at, forgetting_changes_nothing, is_played_by,
+  later_cue_changes_nothing, replayed,
+}
 import ./tone { tone_of }
 
 // The last grade stays on the screen for this long.
@@ -194,66 +198,6 @@ pub fn Performance.step(edit self) {
   }
 }
 
-// The fiddle once the bowing's calls for that tick have been made, in order.
-pub spec fn after_cues(start: Fiddle, bowing: [Cue], tick: Int) -> Fiddle {
-  claim if every cue in bowing { cue.tick != tick } { result == start }
-
-  latest = bowing.last() else return start
-  before = after_cues(start, bowing[..bowing.size - 1], tick)
-  if latest.tick == tick { before.after_call(latest.call) } else { before }
-}
-
-// A fresh fiddle once it has been played by a bowing for that many ticks.
-pub spec fn replayed(bowing: [Cue], ticks: Int) -> Fiddle {
-  if ticks <= 0 { return Fiddle.new() }
-  after_cues(replayed(bowing, ticks - 1), bowing, ticks - 1).after_step().0
-}
-
-// Each sample is what the bowing really plays at that tick.
-pub spec fn is_played_by(samples: [Sample], bowing: [Cue]) -> Bool {
-  every tick, sample in samples {
-    sample == after_cues(replayed(bowing, tick), bowing, tick).after_step().1
-  }
-}
-
-// A call changes nothing that came before it.
-proof fn later_cue_changes_nothing(cues: [Cue], later: Cue, ticks: Int) {
-  require ticks <= later.tick
-  claim replayed(cues + [later], ticks) == replayed(cues, ticks)
-  claim every tick in 0..ticks {
-    after_cues(replayed(cues + [later], tick), cues + [later], tick)
-      == after_cues(replayed(cues, tick), cues, tick)
-  }
-
-  if ticks > 0 { later_cue_changes_nothing(cues, later, ticks - 1) }
-}
-
-spec fn cues_before(cues: [Cue], moment: Int) -> [Cue] { cues.filter(cue => cue.tick < moment) }
-
-// Forgetting the calls from some moment on changes nothing that came before it.
-proof fn forgetting_changes_nothing(cues: [Cue], moment: Int, ticks: Int) {
-  require ticks <= moment
-  claim replayed(cues_before(cues, moment), ticks) == replayed(cues, ticks)
-  claim every tick in 0..ticks {
-    after_cues(replayed(cues_before(cues, moment), tick), cues_before(cues, moment), tick)
-      == after_cues(replayed(cues, tick), cues, tick)
-  }
-
-  if ticks > 0 {
-    forgetting_changes_nothing(cues, moment, ticks - 1)
-    earlier_cues_are_kept(replayed(cues, ticks - 1), cues, moment, ticks - 1)
-  }
-}
-
-proof fn earlier_cues_are_kept(start: Fiddle, cues: [Cue], moment: Int, tick: Int) {
-  require tick < moment
-  claim after_cues(start, cues_before(cues, moment), tick) == after_cues(start, cues, tick)
-
-  if cues.size > 0 {
-    earlier_cues_are_kept(start, cues[..cues.size - 1], moment, tick)
-  }
-}
-
 // Makes the calls that the bowing has for this tick, and then plays the tick.
 pub fn Performance.follow(edit self, bowing: [Cue]) {
   claim @fiddle == after_cues(old @fiddle, bowing, old @samples.size).after_step().0
@@ -288,7 +232,7 @@ pub fn Performance.back_up(edit self) {
   proof forgetting_changes_nothing(@cues, moment, moment)
   @cues.retain(cue => cue.tick < moment)
   @samples.truncate(moment)
-  @fiddle = fiddle_at(moment, @notes, @cues)
+  @fiddle = fiddle_at(moment, @cues)
 }
 
 // This lets a claim say exactly what backing up does.
@@ -296,17 +240,6 @@ pub fn Performance.after_backing_up(self) -> Performance {
   var next = copy self
   next.back_up()
   next
-}
-
-// The same calls always play out the same way, so an earlier fiddle can be had by playing them
-// again.
-fn fiddle_at(moment: Size, notes: Melody, cues: [Cue]) -> Fiddle {
-  claim result == replayed(cues, moment)
-
-  var again = Performance.new(notes)
-  while again.now() < moment { again.follow(cues) }
-
-  again.fiddle
 }
 
 pub spec fn points_for(grade: Grade) -> Int {
@@ -381,9 +314,7 @@ pub fn rehearse(notes: Melody, bowing: [Cue]) -> Performance {
 
   // It goes on for a second after the last note, and each sample is what the bowing really plays.
   claim result.samples.size == notes[notes.size - 1].end + 20
-  claim every tick, sample in result.samples {
-    sample == after_cues(replayed(bowing, tick), bowing, tick).after_step().1
-  }
+  claim is_played_by(result.samples, bowing)
 
   var performance = Performance.new(notes)
   while not performance.is_over() {

@@ -4,7 +4,8 @@ import ./composer
 import ./level { Level }
 import ./note { Melody }
 import ./order { Cue }
-import ./performance { Performance, is_played_by, rehearse }
+import ./performance { Performance, rehearse }
+import ./replay { is_played_by }
 
 pub const seed_count = 1_000_000
 
