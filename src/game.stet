@@ -5,6 +5,7 @@ import ./order { Call }
 import ./performance { Performance }
 import ./phrase { phrase_count }
 import ./replay { is_played_by, replayed }
+import ./scoring { score_of }
 import ./tune { Seed, Tune, seed_count }
 
 // The score that earns a place at the next level.
@@ -203,9 +204,9 @@ pub fn Game.tick(edit self) {
 pub fn Game.next_level(self) -> Level {
   claim Int(result)
     == Int(@tune.level)
-      + if @performance.score() >= 60 and @tune.level is not :royal { 1 } else { 0 }
+      + if score_of(@performance) >= 60 and @tune.level is not :royal { 1 } else { 0 }
 
-  if @performance.score() < passing_score { return @tune.level }
+  if score_of(@performance) < passing_score { return @tune.level }
   Level.all.get(Int(@tune.level) + 1) else @tune.level
 }
 

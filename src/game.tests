@@ -1,3 +1,5 @@
+import ./scoring { score_of, weakest_phrase }
+
 test "the last seed is followed by the first" {
   var state = Game.new(999_999)
   state.start_next_tune()
@@ -27,7 +29,7 @@ test "one point decides whether the next tune is harder" {
   sixth = Tune.compose(:market, 1).notes[5]
   (percent_held, score, level) = each((40, 59, Level.market), (65, 62, Level.wedding))
   var state = played_until(:market, sixth.start + sixth.ticks() * percent_held / 100)
-  expect state.performance.score() == score
+  expect score_of(state.performance) == score
 
   state.start_next_tune()
   expect state.tune.level == level and state.tune.seed == 2
@@ -42,11 +44,11 @@ test "a full score climbs one level, and the last level is followed by itself" {
     (Level.royal, Level.royal),
   )
   state = played_until(level, 1_000_000)
-  expect state.performance.score() == 100 and state.next_level() == next
+  expect score_of(state.performance) == 100 and state.next_level() == next
 }
 
 test "the weakest phrase is the first that the player gave up on" {
   number = each(1..=5)
   state = played_until(:royal, Tune.compose(:royal, 1).notes[3 * number - 3].start)
-  expect state.performance.weakest_phrase() == number
+  expect weakest_phrase(state.performance) == number
 }

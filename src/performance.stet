@@ -2,7 +2,7 @@
 // note so far. Ticks always count from the beginning of the tune.
 import ./bow { bow_length }
 import ./fiddle { Fiddle, Sample }
-import ./note { Grade, Melody, Note, Verdict, judge }
+import ./note { Melody, Note, Verdict, judge }
 import ./order { Call, Cue, ticks_per_second }
 import ./phrase { notes_per_phrase, phrase_count }
 import ./replay {
@@ -176,6 +176,8 @@ pub fn Performance.current_note(self) -> Note? {
   @earlier_notes.first_where(earlier => @now() < earlier.end) else @notes.get(@verdicts.size)
 }
 
+pub fn Performance.falls(self) -> Int { @samples.sum(sample => sample.falls) }
+
 pub fn Performance.call(edit self, call: Call) {
   claim @fiddle == (old @fiddle).after_call(call) and @samples == old @samples
   claim @cues == old @cues + [Cue { tick: @samples.size, call }]
@@ -241,72 +243,6 @@ pub fn Performance.after_backing_up(self) -> Performance {
   next.back_up()
   next
 }
-
-pub spec fn points_for(grade: Grade) -> Int {
-  match grade {
-    :sweet => 3
-    :fair => 2
-    :rough => 1
-    :lost => 0
-  }
-}
-
-// The points so far, as a percentage of those for all of its notes.
-pub fn Performance.score(self) -> Int {
-  claim result == 100 * @verdicts.sum(verdict => points_for(verdict.grade)) / (3 * @notes.size)
-  claim 0 <= result <= 100
-  claim (result == 100)
-    == (@verdicts.size == @notes.size and @verdicts.all(verdict => verdict.grade is :sweet))
-
-  100 * @verdicts.sum(verdict => verdict.grade.points) / (Grade.sweet.points * @notes.size)
-}
-
-// The number of the phrase with the fewest points in a finished tune, unless it was all sweet.
-pub fn Performance.weakest_phrase(self) -> Int? {
-  require @verdicts.size == @notes.size, phrase_count(@notes) > 0
-  claim (result is none) == (@score() == 100)
-
-  // It's the earliest on a tie.
-  claim if result is some(weakest) {
-    3 <= 3 * weakest <= @notes.size and every other in 1..=@notes.size / 3 {
-      phrase_points(@verdicts, weakest) <= phrase_points(@verdicts, other)
-        and if other < weakest {
-          phrase_points(@verdicts, weakest) < phrase_points(@verdicts, other)
-        }
-    }
-  }
-
-  if @score() == 100 { return none }
-  var weakest = 1
-  for number in 2..phrase_count(@notes) + 1 {
-    invariant 1 <= weakest < number and every other in 1..number {
-      phrase_points(@verdicts, weakest) <= phrase_points(@verdicts, other)
-        and if other < weakest {
-          phrase_points(@verdicts, weakest) < phrase_points(@verdicts, other)
-        }
-    }
-
-    if @points_in(number) < @points_in(weakest) { weakest = number }
-  }
-
-  weakest
-}
-
-fn Performance.points_in(self, number: Int) -> Int {
-  require 1 <= number <= @verdicts.size / notes_per_phrase
-  claim result == phrase_points(@verdicts, number)
-
-  @verdicts[(number - 1) * notes_per_phrase..number * notes_per_phrase].sum(
-    verdict => verdict.grade.points
-  )
-}
-
-spec fn phrase_points(verdicts: [Verdict], number: Int) -> Int {
-  if not (3 <= 3 * number <= verdicts.size) { return 0 }
-  verdicts[3 * number - 3..3 * number].sum(verdict => points_for(verdict.grade))
-}
-
-pub fn Performance.falls(self) -> Int { @samples.sum(sample => sample.falls) }
 
 // Plays from the beginning of the tune by a bowing, and grades these notes.
 pub fn rehearse(notes: Melody, bowing: [Cue]) -> Performance {

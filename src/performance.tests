@@ -1,6 +1,7 @@
 import ./bowings { at, at_once, two_long_notes }
 import ./level { Level }
 import ./note { Fault }
+import ./scoring { score_of }
 import ./tune { Seed, Tune }
 
 const sweet = Verdict { grade: :sweet, fault: none }
@@ -8,10 +9,10 @@ const sweet = Verdict { grade: :sweet, fault: none }
 test "a light, fast bow runs short where a slow, pressed one lasts" {
   spendthrift = rehearse(two_long_notes, at_once([:faster, :faster, :faster]))
   expect spendthrift.verdicts == [sweet, Verdict { grade: :rough, fault: :ran_short }]
-  expect spendthrift.score() == 66
+  expect score_of(spendthrift) == 66
 
   thrifty = rehearse(two_long_notes, at_once([:faster, :faster, :press]))
-  expect thrifty.verdicts == [sweet, sweet] and thrifty.score() == 100
+  expect thrifty.verdicts == [sweet, sweet] and score_of(thrifty) == 100
 }
 
 test "running short between notes isn't held against either" {
@@ -49,7 +50,7 @@ test "playing on past the end grades nothing again" {
   graded = performance.verdicts
   performance.call(:faster)
   for _ in 0..100 { performance.step() }
-  expect performance.verdicts == graded and performance.score() == 0
+  expect performance.verdicts == graded and score_of(performance) == 0
 }
 
 test "a performance records what a fiddle of its own does with the same calls" (
@@ -103,7 +104,7 @@ test "following the hints plays every phrase flawlessly" (level: Level, seed: Se
   for number in 1..=level.phrases {
     var practice = Performance.of_phrase(composed.notes, composed.bowing, number)
     while not practice.is_over() { practice.follow(composed.bowing) }
-    expect practice.verdicts == [sweet, sweet, sweet] and practice.score() == 100
+    expect practice.verdicts == [sweet, sweet, sweet] and score_of(practice) == 100
     expect practice.falls() == 0 and not practice.samples.any(sample => sample.is_short)
   }
 }

@@ -7,6 +7,7 @@ import ./paint {
   alarm, dynamic_color, faint, grade_style, hair_label, meters, plain, seconds, strong, tone_style,
 }
 import ./performance { Performance }
+import ./scoring { score_of }
 import ./timeline { Span, Timeline }
 
 const chart_left = 7
@@ -90,7 +91,7 @@ fn summary(played: Performance) -> Text {
   }
 
   falls = if played.falls() == 0 { "nobody fell" } else { "there were {played.falls()} falls" }
-  "{reception(played.score())} {hair}, and {falls}."
+  "{reception(score_of(played))} {hair}, and {falls}."
 }
 
 table reception(score: Int) -> Str {

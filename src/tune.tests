@@ -1,6 +1,7 @@
 import ./bowings { at }
 import ./note { Note }
 import ./performance { Performance }
+import ./scoring { score_of }
 import ./stroke { hair_needed }
 
 fn Tune.played_by(self, bowing: [Cue]) -> Performance { rehearse(@notes, bowing) }
@@ -9,7 +10,7 @@ test "the bowing holds every tick of every note, with no trouble" (level: Level,
   composed = Tune.compose(level, seed)
   played = composed.played_by(composed.bowing)
   expect composed.notes.size == 3 * level.phrases
-  expect played.score() == 100 and played.falls() == 0
+  expect score_of(played) == 100 and played.falls() == 0
   for each_note in composed.notes {
     held = played.samples[each_note.start..each_note.end]
     expect held.all(sample => sample.tone == :clean(each_note.dynamic))
@@ -30,7 +31,7 @@ test "a player who's up to a tenth of a second out on every call still does well
   composed = Tune.compose(each(Level.all), each(0..10))
   var rng = random.new(composed.seed)
   sloppy = composed.bowing.map(cue => Cue { ..cue, tick: cue.tick + rng.between(-2, 2) })
-  expect composed.played_by(sloppy).score() >= 90
+  expect score_of(composed.played_by(sloppy)) >= 90
 }
 
 test "no tune fits in one bow" {
@@ -50,14 +51,14 @@ const soft_note: Melody = [Note { start: 300, end: 340, dynamic: :p }]
 test "a bowing that only piles up between notes isn't flawless" {
   bowing = [at(0, :faster), at(0, :faster), at(150, :reverse), at(170, :slower)]
   played = rehearse(soft_note, bowing)
-  expect played.score() == 100 and played.samples.all(sample => not sample.is_short)
+  expect score_of(played) == 100 and played.samples.all(sample => not sample.is_short)
   expect played.falls() > 0 and not is_flawless(soft_note, bowing)
 }
 
 test "a bowing that only runs short between notes isn't flawless" {
   bowing = [at(0, :reverse), at(0, :faster), at(20, :reverse)]
   played = rehearse(soft_note, bowing)
-  expect played.score() == 100 and played.falls() == 0
+  expect score_of(played) == 100 and played.falls() == 0
   expect played.samples.any(sample => sample.is_short) and not is_flawless(soft_note, bowing)
 }
 

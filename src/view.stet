@@ -10,6 +10,7 @@ import ./performance { rehearse }
 import ./phrase { phrase_count }
 import ./review
 import ./scene
+import ./scoring { score_of, weakest_phrase }
 import ./title
 
 const tick_time = 1s / ticks_per_second
@@ -167,7 +168,7 @@ fn draw_review(edit frame: Frame, state: Game) {
 
   // The bottom row has no room for this.
   put_keys(edit frame, 14, practice_help(state))
-  if state.phrase is none and state.performance.weakest_phrase() is some(number) {
+  if state.phrase is none and weakest_phrase(state.performance) is some(number) {
     frame.append("Try phrase {number}, which earned the fewest points.", plain)
   }
 }
@@ -180,6 +181,6 @@ fn draw_heading(edit frame: Frame, state: Game) {
   if state.is_half_speed() { frame.append("  half speed", strong) }
 
   played = state.performance
-  progress = "{played.verdicts.size}/{played.notes.size}  score {played.score()}"
+  progress = "{played.verdicts.size}/{played.notes.size}  score {score_of(played)}"
   frame.put(screen_columns - 1 - progress.size, 0, progress, plain)
 }

@@ -1,6 +1,7 @@
 // Watching the old fiddler play a tune or a phrase.
 import ../bowings { down }
 import ../order { Order }
+import ../scoring { score_of }
 import ./player { Player }
 
 test "a watcher is offered a turn, and hears the old fiddler's calls" {
@@ -28,7 +29,7 @@ test "the old fiddler can't be put off, and earns the player nothing" {
   player.press("w", ticks: 100)
   player.press("ffr ")
   player.wait_for_end()
-  expect player.state.performance.score() == 100
+  expect score_of(player.state.performance) == 100
   expect player.screen().contains(">  Barn practice")
 }
 
