@@ -3,6 +3,9 @@ import ./note { Note }
 
 pub const notes_per_phrase = 3
 
+// What's being played: all of a tune, or the phrase with that number, as a practice.
+pub type Piece = whole_tune | phrase(Int)
+
 // Phrases are numbered from 1 up to this.
 pub fn phrase_count(notes: [Note]) -> Int { notes.size / notes_per_phrase }
 

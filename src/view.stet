@@ -39,7 +39,7 @@ pub fn show(edit state: Game, is_stalled: Bool = false) {
 
 fn handle_events(edit state: Game, is_stalled: Bool) {
   // Whatever is pressed during a practice, in its pause or in its review, the tune stays the same.
-  claim if old state.phrase is not none { state.tune == old state.tune }
+  claim if old state.piece is :phrase(_) { state.tune == old state.tune }
 
   match state.stage {
     :title => handle_title(edit state)
@@ -81,7 +81,7 @@ fn handle_play(edit state: Game, is_stalled: Bool) {
   if is_letter_pressed('h') { state.toggle_hints() }
   if is_letter_pressed('t') { state.toggle_half_speed() }
   if is_letter_pressed('b') { state.back_up() }
-  if state.is_watching and ui.is_pressed(:enter) { state.restart() }
+  if state.is_watching() and ui.is_pressed(:enter) { state.restart() }
   if is_letter_pressed('p') or ui.is_pressed(:escape) { state.pause() }
 }
 
@@ -95,18 +95,21 @@ fn handle_pause(edit state: Game) {
   if is_letter_pressed('b') { state.back_up() }
   if is_letter_pressed('h') { state.toggle_hints() }
   if is_letter_pressed('t') { state.toggle_half_speed() }
-  if is_letter_pressed('a') { state.restart() }
-  if is_letter_pressed('m') { state.leave_tune() }
-  handle_digits(edit state)
+  handle_ways_out(edit state)
 }
 
 // None of these keys is a call, so a player who's still calling at the end doesn't skip the review.
 fn handle_review(edit state: Game) {
   if ui.is_pressed(:enter) {
-    if state.phrase is none { state.start_next_tune() } else { state.start() }
+    if state.is_practice() { state.start() } else { state.start_next_tune() }
   }
 
   if is_letter_pressed('w') { state.watch() }
+  handle_ways_out(edit state)
+}
+
+// A pause and a review both lead to the same music afresh, to the menu, or to any phrase.
+fn handle_ways_out(edit state: Game) {
   if is_letter_pressed('a') { state.restart() }
   if is_letter_pressed('m') { state.leave_tune() }
   handle_digits(edit state)
@@ -125,11 +128,11 @@ fn draw(state: Game) -> Frame {
 }
 
 fn key_help(state: Game) -> Text {
-  tempo = if state.phrase is none { "" } else { "  t tempo" }
+  tempo = if state.is_practice() { "  t tempo" } else { "" }
   back = if state.can_back_up() { "  b back up" } else { "" }
   match state.stage {
     :title => "↑↓ level  enter play  {practice_help(state)}  w watch the old fiddler"
-    :playing if state.is_watching => "enter take a turn yourself{tempo}  p pause"
+    :playing if state.is_watching() => "enter take a turn yourself{tempo}  p pause"
     :playing => "↑ faster  ↓ slower  space press  ←→ reverse  h hints{tempo}  p pause"
     :paused => "p carry on{back}  a again{tempo}  {practice_help(state)}  m menu"
     :review => "enter {what_follows(state)}  a again  w watch the old fiddler  m menu"
@@ -139,14 +142,14 @@ fn key_help(state: Game) -> Text {
 fn practice_help(state: Game) -> Text { "1-{phrase_count(state.tune.notes)} practice a phrase" }
 
 fn what_follows(state: Game) -> Text {
-  if state.phrase is not none { return "whole tune" }
+  if state.is_practice() { return "whole tune" }
   if state.next_level() == state.tune.level { "new tune" } else { "next level" }
 }
 
 fn draw_play(edit frame: Frame, state: Game) {
   draw_heading(edit frame, state)
   lane.draw(edit frame, 1, state.performance)
-  if state.shows_hints or state.is_watching {
+  if state.shows_hints or state.is_watching() {
     hints = state.tune.bowing.filter(cue => cue.tick < state.performance.duration())
     lane.draw_hints(edit frame, 9, hints, state.performance.now())
   }
@@ -155,7 +158,7 @@ fn draw_play(edit frame: Frame, state: Game) {
   panel.draw(edit frame, 19, state.performance)
   if state.stage is :paused {
     put_centered(edit frame, 18, " Paused ", Style { reverse: true })
-    if state.can_back_up() and state.performance.has_just_graded() {
+    if state.is_own_practice() and state.performance.has_just_graded() {
       frame.append(" b can't go back past a graded note", plain)
     }
   }
@@ -164,18 +167,22 @@ fn draw_play(edit frame: Frame, state: Game) {
 fn draw_review(edit frame: Frame, state: Game) {
   draw_heading(edit frame, state)
   model = rehearse(state.performance.notes, state.tune.bowing)
-  review.draw(edit frame, state.performance, model, is_practice: state.phrase is not none)
+  review.draw(edit frame, state.performance, model, is_practice: state.is_practice())
 
   // The bottom row has no room for this.
   put_keys(edit frame, 14, practice_help(state))
-  if state.phrase is none and weakest_phrase(state.performance) is some(number) {
+  if state.piece is :whole_tune and weakest_phrase(state.performance) is some(number) {
     frame.append("Try phrase {number}, which earned the fewest points.", plain)
   }
 }
 
 fn draw_heading(edit frame: Frame, state: Game) {
   // The longest titles leave no room for a phrase's number beside them.
-  name = if state.phrase is some(number) { "Practicing phrase {number}" } else { state.tune.title }
+  name = match state.piece {
+    :whole_tune => state.tune.title
+    :phrase(number) => "Practicing phrase {number}"
+  }
+
   frame.put(1, 0, name, strong)
   frame.append("  {state.tune.level.title} #{state.tune.seed}", faint)
   if state.is_half_speed() { frame.append("  half speed", strong) }

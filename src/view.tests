@@ -85,7 +85,7 @@ test "with Caps Lock on, the player can call, pause and quit" {
 test "with Caps Lock on, the player can watch, and back a practice up" {
   var player = Player.at_title(seed: 0)
   player.press("W")
-  expect player.state.stage == :playing and player.state.is_watching
+  expect player.state.stage == :playing and player.state.is_watching()
 
   player.press("P1", ticks: 100)
   player.press("B")
@@ -101,7 +101,7 @@ test "whatever keys are pressed, the notes being graded are the tune's" (steps: 
     for _ in 0..pause { player.state.tick() }
     _ = player.screen()
     notes = player.state.tune.notes
-    graded = if player.state.phrase is some(number) {
+    graded = if player.state.piece is :phrase(number) {
       notes[3 * number - 3..][..3]
     } else {
       notes[..]

@@ -62,7 +62,7 @@ test "h hides the hints in the pause after b, which stays paused" {
 test "h does nothing while the old fiddler plays, or in a pause of that" {
   var player = Player.at_title(seed: 0)
   player.press(each("wh\r", "wphp\r"))
-  expect not player.state.is_watching and player.has_hints()
+  expect player.state.caller == :player and player.has_hints()
 }
 
 test "whatever is pressed while watching, the player's hints stay as they were" (
@@ -73,7 +73,7 @@ test "whatever is pressed while watching, the player's hints stay as they were" 
   had_hints = player.state.shows_hints
   player.press("w")
   for choice in choices {
-    if not player.state.is_watching or player.state.stage is :title { break }
+    if not player.state.is_watching() { break }
     events = player.session.active_events()
     player.session.send_event(events[choice % events.size])
     player.press("", ticks: 1)

@@ -36,7 +36,7 @@ pub fn Player.in_whole_tune(seed: Int = 1) -> Player {
 pub fn Player.in_phrase(number: Int) -> Player {
   var player = Player.at_title(seed: 0)
   player.press("{number}")
-  expect player.state.phrase == number
+  expect player.state.piece == :phrase(number)
   player
 }
 
