@@ -5,7 +5,7 @@ import ./order { Call }
 import ./performance { Performance }
 import ./phrase { Piece, phrase_count }
 import ./replay { is_played_by, replayed }
-import ./scoring { score_of }
+import ./scoring { score_of, weakest_phrase }
 import ./tune { Seed, Tune, seed_count }
 
 // The score that earns a place at the next level.
@@ -214,6 +214,11 @@ pub fn Game.tick(edit self) {
   if @performance.is_over() {
     if @is_watching() { @leave_tune() } else { @stage = :review }
   }
+}
+
+// Only a whole tune's review suggests one.
+pub fn Game.suggested_phrase(self) -> Int? {
+  if @is_practice() { none } else { weakest_phrase(@performance) }
 }
 
 pub fn Game.next_level(self) -> Level {

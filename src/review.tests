@@ -8,7 +8,7 @@ import ./tune { Seed, Tune }
 
 fn review_of(melody: Melody, bowing: [Cue]) -> List<Text> {
   var frame = Frame.new((80, 24))
-  draw(edit frame, rehearse(melody, bowing), rehearse(melody, []))
+  draw(edit frame, :whole_tune, rehearse(melody, bowing), rehearse(melody, []))
   frame.text().lines().map(line => Text(line.trim_end()))
 }
 
@@ -168,7 +168,7 @@ test "the chart climbs with the bow, over the old fiddler's line" {
   lines = review_of(two_long_notes, at_once([:faster, :faster, :faster]))
   expect lines[3].starts_with(" 30 m ┐") and lines[3].ends_with("⠉".repeat(25))
 
-  // The model in these tests never moves.
+  // The old fiddler in these tests never moves.
   expect lines[10].starts_with("  0 m ┘") and lines[10].ends_with("⣀".repeat(60))
 }
 
@@ -289,7 +289,8 @@ fn practice_of(composed: Tune, number: Int, calls: [Cue]) -> Performance {
 
 fn practice_review_of(composed: Tune, played: Performance) -> List<Text> {
   var frame = Frame.new((80, 24))
-  draw(edit frame, played, rehearse(played.notes, composed.bowing), is_practice: true)
+  number = played.earlier_notes.size / 3 + 1
+  draw(edit frame, :phrase(number), played, rehearse(played.notes, composed.bowing))
   frame.text().lines().map(line => Text(line.trim_end()))
 }
 

@@ -10,7 +10,7 @@ import ./performance { rehearse }
 import ./phrase { phrase_count }
 import ./review
 import ./scene
-import ./scoring { score_of, weakest_phrase }
+import ./scoring { score_of }
 import ./title
 
 const tick_time = 1s / ticks_per_second
@@ -166,14 +166,9 @@ fn draw_play(edit frame: Frame, state: Game) {
 
 fn draw_review(edit frame: Frame, state: Game) {
   draw_heading(edit frame, state)
-  model = rehearse(state.performance.notes, state.tune.bowing)
-  review.draw(edit frame, state.performance, model, is_practice: state.is_practice())
-
-  // The bottom row has no room for this.
-  put_keys(edit frame, 14, practice_help(state))
-  if state.piece is :whole_tune and weakest_phrase(state.performance) is some(number) {
-    frame.append("Try phrase {number}, which earned the fewest points.", plain)
-  }
+  old_fiddler = rehearse(state.performance.notes, state.tune.bowing)
+  review.draw(edit frame, state.piece, state.performance, old_fiddler)
+  review.draw_practice_offer(edit frame, practice_help(state), state.suggested_phrase())
 }
 
 fn draw_heading(edit frame: Frame, state: Game) {
