@@ -3,38 +3,46 @@
 // Left to itself, the event loop meets a stalled terminal by letting its timers run on and leaving
 // the keys unread. With a backlog in between, it never waits for long, so keys are read as they're
 // pressed, and the view can be told to hold the tune.
+//
+// A stall shows only when there's something to send. So the tune can run on until the screen next
+// changes, which lane.stet's `ticks_per_column` keeps to a quarter of a second.
 import screen_io { ScreenIo }
 import tasks
 
-// A frame that takes the terminal any longer than this is a stall.
+// How long the event loop waits for a frame to be taken, so that one that's merely on its way isn't
+// mistaken for a stall. No key is read meanwhile, and an Esc that's read together with the next key
+// is lost as one Alt key. So it's just one tick at full speed, which is when the next frame is due.
 const patience = 50ms
 
 const changed = tasks.Notify.new()
 
-pub shared port Backlog = Unsent { add, text, remove_first, is_empty }
+// The program's one backlog, which the event loop adds to and the sending task empties.
+pub shared port Backlog = BacklogStore { add, text, remove_first, is_empty }
 
-default Backlog = Unsent {}
+default Backlog = BacklogStore {}
 
-pub type Unsent { waiting: Text = "" }
+// What holds the backlog's text. Everything else reaches it through the port.
+pub type BacklogStore { waiting: Text = "" }
 
-fn Unsent.add(edit self, text: Str) {
+fn BacklogStore.add(edit self, text: Str) {
   @waiting.add(text)
   changed.wake_all()
 }
 
-fn Unsent.text(self) -> Text { @waiting }
+fn BacklogStore.text(self) -> Text { @waiting }
 
-fn Unsent.remove_first(edit self, bytes: Size) {
+fn BacklogStore.remove_first(edit self, bytes: Size) {
   @waiting = Text(@waiting[bytes..])
   changed.wake_all()
 }
 
-pub fn Unsent.is_empty(self) -> Bool { @waiting.is_empty() }
+pub fn BacklogStore.is_empty(self) -> Bool { @waiting.is_empty() }
 
-// The terminal as the event loop sees it. All output goes through the backlog, to stay in order.
-pub data Queued {}
+// What the event loop is given in place of the terminal. It holds nothing itself, and puts all of
+// its output in the backlog, to stay in order.
+pub data ScreenViaBacklog {}
 
-pub Queued is ScreenIo {
+pub ScreenViaBacklog is ScreenIo {
   forward size, palette, is_full_screen, hold, release, read, wait_for_resize
 
   fn draw(self, text: Str) -> ScreenIo.draw {

@@ -2,12 +2,17 @@
 import extra/tui { Frame, Style }
 import ./fiddle { Sample }
 import ./note { Note, Verdict }
-import ./order { Call, Cue, Order }
+import ./order { Call, Cue, Order, ticks_per_second }
 import ./paint { alarm, dynamic_color, faint, grade_style, hair_label, screen_columns, tone_style }
 import ./performance { Performance }
 import ./tone { Dynamic }
 
+// The lane moves along by a column this often, and at times nothing else on the screen changes. A
+// stall can't be noticed until something does (see backlog.stet), so a wider column would let the
+// tune run on unseen for longer than the quarter of a second that README.md promises.
 const ticks_per_column = 5
+
+claim 4 * ticks_per_column <= ticks_per_second
 
 // The present moment is at the left edge of this column.
 const now_column = 20

@@ -6,7 +6,7 @@ import io
 import screen_io { ScreenIo }
 import terminal
 import extra/term_ui as ui
-import ./backlog { Backlog, Queued }
+import ./backlog { Backlog, ScreenViaBacklog }
 import ./game { Game }
 import ./tune { Seed, seed_count }
 import ./view
@@ -23,7 +23,7 @@ const time_to_stop = 5s
 
 fn run_view(edit state: Game) -> ui.Ending {
   options = ui.Options { uses_mouse: false }
-  with ScreenIo = Queued {} {
+  with ScreenIo = ScreenViaBacklog {} {
     ui.run(edit state, options, (edit draft, edit provider) => with ui.View = edit provider {
       view.show(edit draft, is_stalled: not Backlog.is_empty())
     })

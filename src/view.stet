@@ -17,7 +17,7 @@ const tick_time = 1s / ticks_per_second
 
 // This runs again after every key or timer, so it changes the state only inside a handler.
 // `is_stalled` says that the terminal hasn't yet taken all that was drawn.
-pub fn show(edit state: Game, is_stalled: Bool = false) {
+pub fn show(edit state: Game, is_stalled: Bool) {
   // The music never goes on while the terminal is stalled.
   claim if is_stalled { Game.tick never called }
 

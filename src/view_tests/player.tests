@@ -137,7 +137,9 @@ pub fn Player.hints(self) -> List<Cue> {
 
 pub fn Player.frame(edit self) -> Frame {
   edit state = @state
-  @session.render((edit provider) => with ui.View = edit provider { view.show(edit state) })
+  @session.render((edit provider) => with ui.View = edit provider {
+    view.show(edit state, is_stalled: false)
+  })
 }
 
 pub fn Player.screen(edit self) -> Text { @frame().text() }
