@@ -31,11 +31,11 @@ None.
 - Each column of the ribbon is a quarter of a second. It shows a × if the bow ran short in that time, or else the latest break in the tone, or else how the quarter ended. So a briefer change of loudness may not show there.
 - Hints are on at first in the first two levels. They show the tune's own bowing, and don't adapt to what the player has done.
 - The next tune has the next seed, and 999999 is followed by 0.
-- Watching the old fiddler earns no review and no level, and ends at the menu.
+- Watching the old fiddler ends at the menu, and earns no level.
 - Starting to watch or to practice gives up a review's offer of the next tune. Starting a practice also gives up a paused tune.
 
 ### The review
-- A note that isn't sweet is given the first of these faults that applies: "ran short"; "broken by a turn", for which a call to reverse isn't enough; for any other split note, whichever of "fell silent", "scraped" and "whistled" lasted longest; and otherwise the fault that lasted longest. A fault's length is all of its time in the note added up, and a tie goes to the one that began first.
+- A note that isn't sweet, and neither ran short nor was broken by a turn, is given the fault that lasted longest. For a split note, only "fell silent", "scraped" and "whistled" count. A fault's length is all of its time in the note added up, and a tie goes to the one that began first.
 - Sweet, fair and rough earn 3, 2 and 1 points, and the score is the percentage of the points for what's being played.
 - The chart bends time a little, so that every note and every gap has columns of its own.
 - One pileup can have several `@`s, since its villagers fall at different moments.
